@@ -1,8 +1,11 @@
 // Short ways to write the values that tests need.
 import time
 import ./season { MonthDay, Season }
+import ./voyage { Passage, SailingDays, Score, Stay, Weeks }
 
 pub fn date(text: Str) -> time.Date { time.Date.parse(text) else panic("that isn't a date") }
+
+pub fn day(text: Str) -> Int { date(text).day_number() }
 
 // Takes days such as "11-01".
 pub fn between(first: Str, last: Str) -> Season {
@@ -12,4 +15,14 @@ pub fn between(first: Str, last: Str) -> Season {
 fn day_of_year(text: Str) -> MonthDay {
   parsed = date("2000-{text}")
   MonthDay { month: parsed.month, day: parsed.day }
+}
+
+pub fn passage(
+  min_weeks: Weeks,
+  max_weeks: Weeks,
+  days: SailingDays,
+  scores: [Score; 12] = [5; 12],
+  forbidden: [Season] = [],
+) -> Passage {
+  Passage { name: "A to B", stay: Stay { min_weeks, max_weeks }, days, scores, forbidden }
 }

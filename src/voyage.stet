@@ -1,0 +1,71 @@
+// A voyage, its passages, and the rules for sailing them. A day is its `time.DayNumber`.
+import time
+import ./season { Season, is_in_season }
+
+pub const last_day = 2_932_896  // December 31, 9999, where the calendar ends.
+const calendar_days = 3_652_425
+
+pub type Score = Int where 0 <= it <= 10
+pub type SailingDays = Int where 1 <= it <= calendar_days
+pub type Weeks = Int where 0 <= it <= calendar_days / 7
+
+pub data Stay { min_weeks: Weeks, max_weeks: Weeks } where min_weeks <= max_weeks
+
+pub data Passage {
+  name: Text,
+  stay: Stay,  // in port, before this passage
+  days: SailingDays,
+  scores: [Score; 12],  // January first
+  forbidden: List<Season>,
+}
+
+// The first stay begins on `start`.
+pub data Voyage { title: Text, start: time.Date, passages: List<Passage> }
+
+pub spec fn is_forbidden(passage: Passage, day: Int) -> Bool {
+  any season in passage.forbidden { is_in_season(season, time.date_of_epoch_day(day)) }
+}
+
+// No day is forbidden, from the day of departure to the day of arrival.
+pub spec fn is_safe(passage: Passage, departure: Int) -> Bool {
+  every day in departure..=departure + passage.days { not is_forbidden(passage, day) }
+}
+
+pub spec fn day_score(passage: Passage, day: Int) -> Int {
+  passage.scores[time.date_of_epoch_day(day).month - 1]
+}
+
+// Each day of sailing earns its month's score.
+pub spec fn passage_score(passage: Passage, departure: Int) -> Int {
+  claim result >= 0
+
+  range_list(departure, departure + passage.days).sum(day => day_score(passage, day))
+}
+
+pub fn Passage.forbids(self, day: time.DayNumber) -> Bool {
+  claim result == is_forbidden(self, day)
+
+  date = time.Date.from_day_number(day)
+  @forbidden.any(season => season.covers(date))
+}
+
+pub fn Passage.can_leave_on(self, departure: time.DayNumber) -> Bool {
+  claim result == is_safe(self, departure)
+
+  for day in departure..=departure + @days {
+    if @forbids(day) { return false }
+  }
+
+  true
+}
+
+pub fn Passage.score(self, departure: time.DayNumber) -> Int {
+  claim result == passage_score(self, departure)
+
+  var total = 0
+  for day in departure..departure + @days {
+    total += @scores[time.Date.from_day_number(day).month - 1]
+  }
+
+  total
+}
