@@ -1,7 +1,7 @@
 // Short ways to write the values that tests need.
 import time
 import ./season { MonthDay, Season }
-import ./voyage { Passage, SailingDays, Score, Stay, Weeks }
+import ./voyage { Passage, SailingDays, Score, Stay, Voyage, Weeks }
 
 pub fn date(text: Str) -> time.Date { time.Date.parse(text) else panic("that isn't a date") }
 
@@ -25,4 +25,8 @@ pub fn passage(
   forbidden: [Season] = [],
 ) -> Passage {
   Passage { name: "A to B", stay: Stay { min_weeks, max_weeks }, days, scores, forbidden }
+}
+
+pub fn voyage_from(start: Str, passages: [Passage]) -> Voyage {
+  Voyage { title: "Test", start: date(start), passages }
 }

@@ -21,6 +21,18 @@ pub data Passage {
 
 // The first stay begins on `start`.
 pub data Voyage { title: Text, start: time.Date, passages: List<Passage> }
+  where fits_calendar(start, passages)
+
+// Reports whether even the slowest itinerary ends before the calendar does.
+pub fn fits_calendar(start: time.Date, passages: [Passage]) -> Bool {
+  var day: Int = start.day_number()
+  for passage in passages {
+    day += 7 * passage.stay.max_weeks + passage.days
+    if day > last_day { return false }
+  }
+
+  true
+}
 
 pub spec fn is_forbidden(passage: Passage, day: Int) -> Bool {
   any season in passage.forbidden { is_in_season(season, time.date_of_epoch_day(day)) }

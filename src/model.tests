@@ -1,0 +1,102 @@
+// Small voyages to generate, and a slow model that tries every itinerary. The model is written from
+// the rules, and calls none of the program's functions.
+import random
+import time
+import ./helpers { date }
+import ./season { MonthDay, Season }
+import ./voyage { Passage, Score, Stay, Voyage }
+
+// Draws a voyage of up to four passages, with few scores so that ties are common.
+pub fn random_voyage(edit rng: random.Rng) -> Voyage {
+  var passages = List<Passage>()
+  for number in 1..=1 + rng.below(4) {
+    var scores: [Score; 12] = [0; 12], forbidden = List<Season>()
+    for month in 0..12 { scores[month] = 5 * rng.below(3) }
+    for _ in 0..rng.below(3) { forbidden.push(random_season(edit rng)) }
+    min_weeks = rng.below(8)
+    stay = Stay { min_weeks, max_weeks: min_weeks + rng.below(7) }
+    days = 1 + rng.below(if rng.below(2) == 0 { 4 } else { 30 })
+    passages.push(Passage { name: "Leg {number}", stay, days, scores, forbidden })
+  }
+
+  Voyage { title: "Test", start: after(date("2027-09-01"), rng.below(366)), passages }
+}
+
+// Half of them are short enough to fall between two weekly departures.
+fn random_season(edit rng: random.Rng) -> Season {
+  first = after(date("2028-01-01"), rng.below(366))
+  last = after(first, rng.below(if rng.below(2) == 0 { 4 } else { 150 }))
+  Season {
+    first: MonthDay { month: first.month, day: first.day },
+    last: MonthDay { month: last.month, day: last.day },
+  }
+}
+
+fn after(from: time.Date, days: Int) -> time.Date {
+  from.plus_days(days) else panic("tests stay inside the calendar")
+}
+
+// Lists the season's days by walking through a leap year's calendar, and round again.
+fn days_of(season: Season) -> Set<(Int, Int)> {
+  var days = Set<(Int, Int)>()
+  var today = time.Date { year: 2000, month: season.first.month, day: season.first.day }
+  loop {
+    days.add((today.month, today.day))
+    if today.month == season.last.month and today.day == season.last.day { return days }
+    today = time.Date { ..after(today, 1), year: 2000 }
+  }
+}
+
+pub type Model { voyage: Voyage, forbidden: List<Set<(Int, Int)>> }
+
+pub fn Model.new(voyage: Voyage) -> Model {
+  var forbidden = List<Set<(Int, Int)>>()
+  for passage in voyage.passages {
+    var days = Set<(Int, Int)>()
+    for season in passage.forbidden { days.add_all(days_of(season)) }
+    forbidden.push(days)
+  }
+
+  Model { voyage, forbidden }
+}
+
+// Reports whether the passage is open on every day from `first` to `last`.
+pub fn Model.is_open(self, index: Int, first: Int, last: Int) -> Bool {
+  time.Date.from_day_number(first)
+    .through(time.Date.from_day_number(last))
+    .all(today => not @forbidden[index].has((today.month, today.day)))
+}
+
+// Returns every legal list of departures for the first `count` passages, earliest first.
+pub fn Model.itineraries(self, count: Int) -> List<List<Int>> {
+  if count == 0 { return [[]] }
+  index = count - 1
+  passage = @voyage.passages[index]
+  var longer = List<List<Int>>()
+  for earlier in @itineraries(index) {
+    arrival: Int = if earlier.last() is some(left) {
+      left + @voyage.passages[index - 1].days
+    } else {
+      @voyage.start.day_number()
+    }
+
+    for weeks in passage.stay.min_weeks..=passage.stay.max_weeks {
+      departure = arrival + 7 * weeks
+      if @is_open(index, departure, departure + passage.days) { longer.push(earlier + [departure]) }
+    }
+  }
+
+  longer
+}
+
+pub fn Model.total(self, departures: [Int]) -> Int {
+  var total = 0
+  for index, departure in departures {
+    passage = @voyage.passages[index]
+    for day in 0..passage.days {
+      total += passage.scores[time.Date.from_day_number(departure + day).month - 1]
+    }
+  }
+
+  total
+}

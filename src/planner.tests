@@ -1,0 +1,50 @@
+import random
+import ./helpers { between, day, passage, voyage_from }
+import ./model { Model, random_voyage }
+
+test "waits in port for a better month" {
+  spring = passage(0, 20, days: 10, scores: [1, 1, 9, 1, 1, 1, 1, 1, 1, 1, 1, 1])
+  expect best_itinerary(voyage_from("2027-01-04", [spring]))
+    == Itinerary { departures: [day("2027-03-01")], total: 90 }
+}
+
+test "gives up one passage's best month for a better total" {
+  short = passage(0, 20, days: 2, scores: [5, 5, 10, 5, 5, 5, 5, 5, 5, 5, 5, 5])
+  long = passage(1, 1, days: 20, scores: [9, 0, 0, 0, 0, 0, 0, 0, 0, 0, 0, 0])
+  expect best_itinerary(voyage_from("2027-01-01", [short, long]))
+    == Itinerary { departures: [day("2027-01-01"), day("2027-01-10")], total: 190 }
+}
+
+test "leaves late so that a short stay can outlast a season that wraps" {
+  first = passage(0, 30, days: 7)
+  second = passage(1, 2, days: 7, forbidden: [between("11-01", "03-31")])
+  expect best_itinerary(voyage_from("2027-11-01", [first, second])).departures
+    == [day("2028-03-13"), day("2028-04-03")]
+}
+
+test "stops at the first passage that can't be reached" {
+  open = passage(0, 2, days: 7)
+  closed = passage(0, 2, days: 7, forbidden: [between("01-01", "06-30")])
+  expect best_itinerary(voyage_from("2027-01-01", [open, closed, open, closed])).departures
+    == [day("2027-01-01")]
+  expect best_itinerary(voyage_from("2027-01-01", [closed, open])).departures.is_empty()
+}
+
+test "agrees with trying every itinerary" (seed: u64) {
+  var rng = random.new(seed)
+  drawn = random_voyage(edit rng)
+  slow = Model(drawn)
+  found = best_itinerary(drawn)
+  reached = found.departures.size
+  if reached < drawn.passages.size { expect slow.itineraries(reached + 1).is_empty() }
+
+  rivals = slow.itineraries(reached)
+  expect rivals.has(found.departures)
+  expect found.total == slow.total(found.departures)
+  for rival in rivals {
+    total = slow.total(rival)
+    expect total <= found.total
+    if total < found.total { continue }
+    for index, departure in found.departures { expect departure <= rival[index] }
+  }
+}
