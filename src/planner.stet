@@ -1,13 +1,18 @@
 // Finds the best itinerary. Stays are whole weeks, so the days on which a port can be reached are
 // a week apart. For each port in turn, the planner keeps the best way to arrive on each of them.
-import ./voyage { Passage, Voyage }
+part proofs/planner
+
+import time
+import ./voyage {
+  Passage, Voyage, arrival_before, is_allowed_stay, is_legal, is_safe, passage_score, total_score,
+}
 import ./windows
 
 // There's a departure day for each passage, up to the first one that can't be reached.
 pub data Itinerary { departures: List<Int>, total: Int }
 
 // The best total score so far, and the week of arrival in the port before that led to it.
-data Arrival { total: Int, previous_week: Int }
+data Arrival { total: Size, previous_week: Int }
 
 // `arrivals[week]` is for the day `first_day + 7 * week`, and is none if no itinerary arrives then.
 data Port { first_day: Int, arrivals: List<Arrival?> }
@@ -24,9 +29,14 @@ fn Port.best_weeks(self, passage: Passage) -> List<Int> {
 
 // Returns the port at the other end of the passage.
 fn Port.sail(self, passage: Passage) -> Port {
+  claim follows(self, passage, result)
+
   first_departure = @first_day + 7 * passage.stay.min_weeks
   var arrivals = List<Arrival?>()
   for week, previous_week in @best_weeks(passage) {
+    invariant arrivals.size == week
+    invariant every done, arrival in arrivals { is_best_arrival(self, passage, done, arrival) }
+
     departure = first_departure + 7 * week
     if @arrivals[previous_week] is some(previous) and passage.can_leave_on(departure) {
       arrivals.push(Arrival { total: previous.total + passage.score(departure), previous_week })
@@ -40,11 +50,29 @@ fn Port.sail(self, passage: Passage) -> Port {
 
 // Returns the home port, and then each port that some itinerary reaches.
 fn reachable_ports(voyage: Voyage) -> List<Port> {
+  claim is_chain(voyage, result)
+  claim result[result.size - 1].arrivals.any(arrival => arrival is not none)
+  claim every rival: List<Int> {
+    if is_legal(voyage, rival) { rival.size < result.size }
+  }
+
   at_home = Arrival { total: 0, previous_week: 0 }
   var ports: List<Port> = [Port { first_day: voyage.start.day_number(), arrivals: [at_home] }]
   for index, passage in voyage.passages {
+    invariant ports.size == index + 1 and is_chain(voyage, ports)
+    invariant ports[index].arrivals.any(arrival => arrival is not none)
+
     next = ports[index].sail(passage)
-    if next.arrivals.all(arrival => arrival is none) { break }
+    if next.arrivals.all(arrival => arrival is none) {
+      prove every rival: List<Int> {
+        if is_legal(voyage, rival) { rival.size < ports.size }
+      } by {
+        dead_end(voyage, ports, next, rival)
+      }
+
+      break
+    }
+
     ports.push(next)
   }
 
@@ -53,11 +81,37 @@ fn reachable_ports(voyage: Voyage) -> List<Port> {
 
 // Follows an arrival in the last port back to the home port.
 fn departures_to(voyage: Voyage, ports: [Port], last_week: Int) -> List<Int> {
+  proved require is_chain(voyage, ports)
+  proved require 0 <= last_week < ports[ports.size - 1].arrivals.size
+  proved require ports[ports.size - 1].arrivals[last_week] is not none
+  claim result.size == ports.size - 1 and is_legal(voyage, result)
+  claim total_score(voyage, result) == rank(ports[ports.size - 1].arrivals[last_week])
+
   var departures = List.filled(ports.size - 1, 0), week = last_week
   for index in reverse 0..departures.size {
+    invariant departures.size == ports.size - 1
+    invariant 0 <= week < ports[index].arrivals.size and ports[index].arrivals[week] is not none
+    invariant every later in index..departures.size {
+      passage = voyage.passages[later]
+      arrived = if later == index {
+        ports[index].first_day + 7 * week
+      } else {
+        departures[later - 1] + voyage.passages[later - 1].days
+      }
+
+      is_safe(passage, departures[later])
+        and is_allowed_stay(passage.stay, departures[later] - arrived)
+    }
+
+    invariant rank(ports[index].arrivals[week])
+        + score_between(voyage, departures, index, departures.size)
+      == rank(ports[ports.size - 1].arrivals[last_week])
+
+    spec unchanged = departures
     destination = ports[index + 1]
     arrival = destination.arrivals[week] else panic("an arrival only follows another one")
     departures[index] = destination.first_day + 7 * week - voyage.passages[index].days
+    proof score_grows_backward(voyage, unchanged, departures, index)
     week = arrival.previous_week
   }
 
@@ -67,8 +121,30 @@ fn departures_to(voyage: Voyage, ports: [Port], last_week: Int) -> List<Int> {
 // Returns the itinerary that gets furthest, with the best total score. Among equals, it takes the
 // earliest departures, which leave the most room to slip.
 pub fn best_itinerary(voyage: Voyage) -> Itinerary {
+  claim is_legal(voyage, result.departures)
+  claim result.total == total_score(voyage, result.departures)
+
+  // No legal itinerary gets further, and none that gets as far scores more.
+  claim every rival: List<Int> {
+    if is_legal(voyage, rival) { rival.size <= result.departures.size }
+  }
+
+  claim every rival: List<Int> {
+    if is_legal(voyage, rival) and rival.size == result.departures.size {
+      total_score(voyage, rival) <= result.total
+    }
+  }
+
   ports = reachable_ports(voyage)
   totals = ports[ports.size - 1].arrivals.map(arrival => rank(arrival))
   week = totals.find_max_by(total => total) else panic("a reachable port has an arrival")
+  prove every rival: List<Int> {
+    if is_legal(voyage, rival) and rival.size == ports.size - 1 {
+      total_score(voyage, rival) <= totals[week]
+    }
+  } by {
+    last_port_bounds(voyage, ports, totals[week], rival)
+  }
+
   Itinerary { departures: departures_to(voyage, ports, week), total: totals[week] }
 }

@@ -81,3 +81,30 @@ pub fn Passage.score(self, departure: time.DayNumber) -> Int {
 
   total
 }
+
+// The day on which the stay before a passage begins.
+pub spec fn arrival_before(voyage: Voyage, departures: [Int], index: Int) -> Int {
+  if 1 <= index <= min(departures.size, voyage.passages.size) {
+    departures[index - 1] + voyage.passages[index - 1].days
+  } else {
+    time.epoch_day(voyage.start)
+  }
+}
+
+pub spec fn is_allowed_stay(stay: Stay, days: Int) -> Bool {
+  days % 7 == 0 and 7 * stay.min_weeks <= days <= 7 * stay.max_weeks
+}
+
+// These departures, for all of the passages or just the first few, keep every stay and season.
+pub spec fn is_legal(voyage: Voyage, departures: [Int]) -> Bool {
+  departures.size <= voyage.passages.size and every index, departure in departures {
+    passage = voyage.passages[index]
+    is_safe(passage, departure)
+      and is_allowed_stay(passage.stay, departure - arrival_before(voyage, departures, index))
+  }
+}
+
+pub spec fn total_score(voyage: Voyage, departures: [Int]) -> Int {
+  range_list(0, min(departures.size, voyage.passages.size))
+    .sum(index => passage_score(voyage.passages[index], departures[index]))
+}
