@@ -108,3 +108,14 @@ pub spec fn total_score(voyage: Voyage, departures: [Int]) -> Int {
   range_list(0, min(departures.size, voyage.passages.size))
     .sum(index => passage_score(voyage.passages[index], departures[index]))
 }
+
+// Returns the day on which the stay before a passage begins.
+pub fn Voyage.stay_start(self, departures: [Int], index: Size) -> Int {
+  claim result == arrival_before(self, departures, index)
+
+  if index == 0 { @start.day_number() } else { departures[index - 1] + @passages[index - 1].days }
+}
+
+pub fn Voyage.stay_weeks(self, departures: [Int], index: Size) -> Int {
+  (departures[index] - @stay_start(departures, index)) / 7
+}

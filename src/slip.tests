@@ -1,0 +1,63 @@
+import random
+import ./helpers { between, day, passage, voyage_from }
+import ./model { Model, random_voyage }
+import ./planner
+
+test "the last departure arrives on the eve of the next forbidden season" {
+  crossing = passage(0, 0, days: 10, forbidden: [between("11-01", "03-31")])
+  expect last_departure(crossing, day("2027-04-01")) == day("2027-10-21")
+  expect last_departure(passage(0, 0, days: 10), day("2027-04-01")) is none
+}
+
+test "the next forbidden day can be years away, or past the end of the calendar" {
+  crossing = passage(0, 0, days: 1, forbidden: [between("02-29", "02-29")])
+  expect last_departure(crossing, day("2096-03-01")) == day("2104-02-27")
+  expect last_departure(crossing, day("9997-01-01")) is none
+}
+
+test "a slip ends with the stay, or with the passage's own season" {
+  closing = [between("03-01", "06-30")]
+  departures = [day("2027-01-08")]
+  expect slips(voyage_from("2027-01-01", [passage(0, 4, 7, forbidden: closing)]), departures)
+    == [Slip { weeks: 3, limit: :longest_stay }]
+  expect slips(voyage_from("2027-01-01", [passage(0, 40, 7, forbidden: closing)]), departures)
+    == [Slip { weeks: 6, limit: :season_of(0) }]
+}
+
+test "a later season ends a slip, once the stays between have been cut short" {
+  second = passage(1, 5, days: 7, forbidden: [between("03-01", "06-30")])
+  both = voyage_from("2027-01-01", [passage(0, 40, days: 7), second])
+  expect slips(both, [day("2027-01-01"), day("2027-02-05")])
+    == [Slip { weeks: 5, limit: :season_of(1) }, Slip { weeks: 1, limit: :longest_stay }]
+}
+
+test "a slip doesn't jump over a season of one day" {
+  hop = passage(0, 9, days: 1, forbidden: [between("01-12", "01-12")])
+  expect slips(voyage_from("2027-01-01", [hop]), [day("2027-01-01")])[0].weeks == 1
+}
+
+test "every delay within the slip can be sailed in the same seasons, and no longer one" (
+  seed: u64,
+) {
+  var rng = random.new(seed)
+  drawn = random_voyage(edit rng)
+  planned = planner.best_itinerary(drawn).departures
+  if planned.size < drawn.passages.size { return }
+
+  slow = Model(drawn)
+  same_seasons = slow.itineraries(planned.size).filter(rival => {
+    for index, departure in rival {
+      last = max(departure, planned[index]) + drawn.passages[index].days
+      if not slow.is_open(index, min(departure, planned[index]), last) { return false }
+    }
+
+    true
+  })
+
+  for index, slip in slips(drawn, planned) {
+    delays = same_seasons
+      .filter(rival => rival[..index] == planned[..index] and rival[index] >= planned[index])
+      .map(rival => (rival[index] - planned[index]) / 7)
+    expect Set.of(delays) == Set.of(List.filled_by(slip.weeks + 1, weeks => weeks))
+  }
+}
