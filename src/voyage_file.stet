@@ -1,0 +1,120 @@
+// Reads a voyage file, in which each line is a keyword and its value. README.md has an example.
+import time
+import unicode
+import ./fields
+import ./season { Season }
+import ./voyage { Passage, SailingDays, Score, Stay, Voyage, fits_calendar }
+
+// `line` is none for a mistake in the file as a whole.
+pub data Mistake { line: Int?, message: Text }
+
+table Keyword | expected: Str {
+  title       | "a name for the voyage"
+  start       | "a date, such as 2027-05-03"
+  passage     | "a name, such as Falmouth to Madeira"
+  stay        | "whole weeks with the minimum first, such as 2 to 6 weeks"
+  sail        | "at least one whole day, such as 10 days"
+  scores      | "twelve whole numbers from 0 to 10, January first"
+  avoid       | "a season, such as Jun 1 to Nov 30: hurricanes"
+}
+
+type Line { number: Int, keyword: Keyword, value: Str }
+
+fn Line.mistake(self, problem: Str) -> Mistake {
+  Mistake { line: @number, message: "`{@keyword.name}` {problem}" }
+}
+
+fn Line.malformed(self) -> Mistake { @mistake("needs {@keyword.expected}") }
+
+// Stores the value that was read from this line. A second line can't replace the first.
+fn Line.set_once<T>(self, edit slot: T?, take value: T?) {
+  if slot is not none { fail @mistake("is given twice") }
+  if value is none { fail @malformed() }
+  slot = value
+}
+
+// A comment is a line that begins with #, or what follows a # that stands alone, so that a passage
+// can be named "Leg #2".
+fn without_comment(text: Str) -> Str {
+  if text.starts_with("#") { return "" }
+  for at, byte in text.bytes {
+    if byte == '#' and text[at - 1].is_space() and (text.get(at + 1) else ' ').is_space() {
+      return unicode.trim(text[..at])
+    }
+  }
+
+  text
+}
+
+fn read_lines(text: Str) -> List<Line> {
+  var lines = List<Line>()
+  for index, raw in text.trim_prefix("\u{feff}").lines() {
+    content = without_comment(unicode.trim(raw))
+    if content.is_empty() { continue }
+    (word, rest) = unicode.split_prefix_where(content, c => not c.is_space())
+    keyword = Keyword.from_name(word) else {
+      known = Keyword.all.map(keyword => keyword.name).join(", ")
+      fail Mistake { line: index + 1, message: "`{word}` isn't one of {known}" }
+    }
+
+    if rest.is_empty() {
+      fail Line { number: index + 1, keyword, value: "" }.malformed()
+    }
+
+    lines.push(Line { number: index + 1, keyword, value: unicode.trim(rest) })
+  }
+
+  lines
+}
+
+fn read_passage(heading: Line, details: [Line]) -> Passage {
+  var stay: Stay? = none, days: SailingDays? = none, scores: [Score; 12]? = none
+  var forbidden = List<Season>()
+  for line in details {
+    match line.keyword {
+      :stay => line.set_once(edit stay, fields.stay(line.value))
+      :sail => line.set_once(edit days, fields.sailing_days(line.value))
+      :scores => line.set_once(edit scores, fields.scores(line.value))
+      :avoid => forbidden.push(fields.forbidden_season(line.value) else fail line.malformed())
+      :title | :start => fail line.mistake("has to come before the first passage")
+      :passage => panic("the next passage ends this one's lines")
+    }
+  }
+
+  Passage {
+    name: heading.value,
+    stay: stay else fail heading.mistake("has no `stay` line"),
+    days: days else fail heading.mistake("has no `sail` line"),
+    scores: scores else fail heading.mistake("has no `scores` line"),
+    forbidden,
+  }
+}
+
+pub fn read(text: Str) -> Voyage {
+  lines = read_lines(text)
+  sections = lines.split_where(line => line.keyword == :passage)
+  var title: Text? = none, start: time.Date? = none
+  for line in sections[0] {
+    match line.keyword {
+      :title => line.set_once(edit title, copy line.value)
+      :start => line.set_once(edit start, time.Date.parse(line.value))
+      else => fail line.mistake("has to come after a `passage` line")
+    }
+  }
+
+  var passages = List<Passage>()
+  for index, heading in lines.filter(line => line.keyword == :passage) {
+    passages.push(read_passage(heading, sections[index + 1]))
+  }
+
+  first_day = start else fail Mistake { line: none, message: "there's no `start` line" }
+  if passages.is_empty() {
+    fail Mistake { line: none, message: "there are no passages" }
+  }
+
+  if not fits_calendar(first_day, passages) {
+    fail Mistake { line: none, message: "with its longest stays, the voyage would end after 9999" }
+  }
+
+  Voyage { title: title else "Sailing seasons", start: first_day, passages }
+}

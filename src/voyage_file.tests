@@ -1,0 +1,84 @@
+import random
+import ./helpers { between, date, passage }
+import ./model { random_voyage }
+
+const sample = """
+  # Our plan
+  title Atlantic circuit
+  start 2027-05-03
+
+  passage Leg #1 to Madeira  # by way of Biscay
+    stay 0 to 6 weeks
+    sail 10 days
+    scores 1 2 3 4 5 6 7 8 9 10 0 1
+    avoid Nov 15 to Mar: gales
+    avoid Aug to Aug
+  """
+
+// Returns the mistake that's found once part of the sample has been replaced.
+fn mistake_with(part: Str, replacement: Str) -> Text {
+  _ = read(sample.replace(part, replacement)) catch e { return "{e.line else 0}: {e.message}" }
+  "no mistake"
+}
+
+test "reads every kind of line" {
+  forbidden = [Season { ..between("11-15", "03-31"), name: "gales" }, between("08-01", "08-31")]
+  leg = passage(0, 6, 10, [1, 2, 3, 4, 5, 6, 7, 8, 9, 10, 0, 1], forbidden)
+  expect read(sample) == Voyage {
+    title: "Atlantic circuit",
+    start: date("2027-05-03"),
+    passages: [Passage { ..leg, name: "Leg #1 to Madeira" }],
+  }
+}
+
+test "reads a file as other editors save it" {
+  expect read("\u{feff}" + sample.replace("\n", "\r\n")) == read(sample)
+  expect read(sample.replace("sail 10 ", "sail\u{a0}10\u{a0}").replace("  ", "\t")) == read(sample)
+}
+
+test "a mistake is reported with its line" {
+  expect mistake_with("avoid Aug", "aviod Aug")
+    == "10: `aviod` isn't one of title, start, passage, stay, sail, scores, avoid"
+  expect mistake_with("Nov 15", "Nov 31")
+    == "9: `avoid` needs a season, such as Jun 1 to Nov 30: hurricanes"
+  expect mistake_with("05-03", "02-29") == "3: `start` needs a date, such as 2027-05-03"
+  expect mistake_with("Leg #1 to Madeira", "")
+    == "5: `passage` needs a name, such as Falmouth to Madeira"
+  expect mistake_with("avoid Aug to Aug", "sail 3 days") == "10: `sail` is given twice"
+}
+
+test "a missing or misplaced line is a mistake" {
+  expect mistake_with("stay", "# stay") == "5: `passage` has no `stay` line"
+  expect mistake_with("sail", "# sail") == "5: `passage` has no `sail` line"
+  expect mistake_with("scores", "# scores") == "5: `passage` has no `scores` line"
+  expect mistake_with("start", "# start") == "0: there's no `start` line"
+  expect mistake_with("# Our plan", "avoid May to Jun")
+    == "1: `avoid` has to come after a `passage` line"
+  expect mistake_with("avoid Aug", "title Aug")
+    == "10: `title` has to come before the first passage"
+  expect read("start 2027-01-01") fails Mistake { line: none, message: "there are no passages" }
+}
+
+test "a voyage has to end inside the calendar" {
+  expect mistake_with("2027-05-03", "9999-11-09") == "no mistake"
+  expect mistake_with("2027-05-03", "9999-11-10")
+    == "0: with its longest stays, the voyage would end after 9999"
+}
+
+test "a voyage that's written out reads back the same" (seed: u64) {
+  var rng = random.new(seed)
+  drawn = random_voyage(edit rng)
+  var text = "title {drawn.title}\nstart {drawn.start}\n"
+  for leg in drawn.passages {
+    text += "passage {leg.name}\nsail {leg.days} days\n"
+    for season in leg.forbidden {
+      ends = [season.first, season.last].map(end => "{time.month_names[end.month - 1]} {end.day}")
+      text += "avoid {ends.join(" to ")}\n"
+    }
+
+    text += "stay {leg.stay.min_weeks} to {leg.stay.max_weeks} weeks\n"
+    text += "scores {leg.scores.map(score => "{score}").join(" ")}\n"
+  }
+
+  expect read(text) == drawn
+}
