@@ -1,0 +1,48 @@
+// Where days and rows are on the page. Time runs to the right, and the passages run down.
+import time
+import unicode
+
+pub const margin = 28
+pub const band_height = 50
+pub const gap_height = 30  // between two bands, where the stay in port is drawn
+const first_band_top = 176
+const min_timeline_width = 1000
+
+// The timeline has every month from `first_month` to `last_month`, and begins at `left`.
+pub data Layout { first_month: time.YearMonth, last_month: time.YearMonth, left: Int }
+
+// Covers these days and two months more, and at least a year, so that every season is seen.
+pub fn Layout.covering(first: time.Date, last: time.Date, left: Int) -> Layout {
+  first_month = first.year_month()
+  later_months = max(first_month.months_until(last.year_month()) + 2, 11)
+  end_of_calendar = time.YearMonth { year: 9999, month: 12 }
+  Layout {
+    first_month,
+    last_month: first_month.plus_months(later_months) else end_of_calendar,
+    left,
+  }
+}
+
+pub fn Layout.months(self) -> List<time.YearMonth> { @first_month.through(@last_month) }
+pub fn Layout.first_day(self) -> Int { @first_month.first_day().day_number() }
+pub fn Layout.last_day(self) -> Int { @last_month.last_day().day_number() }
+
+// A short voyage is stretched to fill the page, and a long one makes the page wider.
+fn Layout.day_width(self) -> F64 {
+  max(F64(min_timeline_width) / F64(@last_day() + 1 - @first_day()), 1.0)
+}
+
+// Returns where the day begins.
+pub fn Layout.edge(self, day: Int) -> F64 { F64(@left) + F64(day - @first_day()) * @day_width() }
+pub fn Layout.noon(self, day: Int) -> F64 { @edge(day) + @day_width() / 2.0 }
+pub fn Layout.right(self) -> F64 { @edge(@last_day() + 1) }
+
+pub fn band_top(row: Int) -> Int { first_band_top + row * (band_height + gap_height) }
+
+pub fn px(x: F64) -> Text { x.to_fixed(1) }
+
+// An estimate that errs on the wide side, since the viewer chooses the font.
+pub fn text_width(text: Str, font_size: Int) -> Int {
+  wide_letters = text.bytes.count(byte => byte is 'A'..='Z' | 'm' | 'w')
+  (unicode.display_width(text) * 52 + wide_letters * 32) * font_size / 100
+}

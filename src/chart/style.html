@@ -1,0 +1,20 @@
+<style>
+  text { font: 12px Helvetica, Arial, sans-serif; fill: #4a5866 }
+  .paper { fill: #fffefb }
+  .halo { paint-order: stroke; stroke: #fffefb; stroke-width: 3px; stroke-linejoin: round }
+  .title { font: bold 26px Georgia, serif; fill: #12283f }
+  .name { font-size: 14px; font-weight: bold; fill: #12283f }
+  .year { font-weight: bold; fill: #12283f }
+  .month, .score { font-size: 10px; text-anchor: middle }
+  .score { fill: #12283f; opacity: 0.75 }
+  .new-year { stroke: #b9c1c8 }
+  .cell { stroke: #fffefb }
+  .forbidden { fill: url(#hatch) }
+  .season { font-size: 11px; font-style: italic; text-anchor: middle; fill: #8c2f2a }
+</style>
+<defs>
+  <pattern id="hatch" width="6" height="6" patternUnits="userSpaceOnUse" patternTransform="rotate(45)">
+    <rect width="6" height="6" fill="#f6e0da" fill-opacity="0.85"/>
+    <rect width="1.3" height="6" fill="#d98a80"/>
+  </pattern>
+</defs>
