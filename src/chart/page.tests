@@ -1,4 +1,6 @@
+import random
 import ../helpers { passage, voyage_from }
+import ../model { random_voyage }
 import ../planner
 import ../voyage { Passage }
 
@@ -14,4 +16,55 @@ test "a name can't add markup, or characters that XML forbids" {
   leg = Passage { ..passage(0, 0, days: 3), name: "<b>Trinidad & Tobago\u{1}" }
   expect chart_of(voyage_from("2027-01-01", [leg]))
     .contains("&lt;b&gt;Trinidad &amp; Tobago\u{fffd}")
+}
+
+// Returns an attribute of each element of this class, as a number.
+fn numbers(chart: Str, class: Str, attribute: Str) -> List<F64> {
+  chart.split_text("class='{class}'").list()[1..].map(element => {
+    value = element.cut_text(" {attribute}='").1 else panic("the attribute is missing")
+    value.cut('\'').0.to_float() else panic("the attribute isn't a number")
+  })
+}
+
+// Reads a position back as a day, as a person would: by the month's cell that it falls in.
+fn day_at(chart: Str, trip: Voyage, x: F64) -> Int {
+  lefts = numbers(chart, "cell", "x")
+  cell = lefts[..lefts.size / trip.passages.size].find_last_where(left => left <= x)
+    else panic("it's left of the months")
+  month = trip.start.year_month().plus_months(cell) else panic("it's past the calendar")
+  share = (x - lefts[cell]) / numbers(chart, "cell", "width")[cell]
+  days_in = (share * F64(month.last_day().day)).floor().to_int() else panic("the cell has no width")
+  month.first_day().day_number() + days_in
+}
+
+test "the thread leaves and arrives on the planned days" (seed: u64) {
+  var rng = random.new(seed)
+  trip = random_voyage(edit rng)
+  planned = planner.best_itinerary(trip).departures
+  chart = chart_of(trip)
+  expect numbers(chart, "departure", "cx").map(x => day_at(chart, trip, x)) == planned
+
+  path = (chart.cut_text("class='route' d='").1 else panic("there's no route")).cut('\'').0
+  days_of = ["H", "L"].map(command => {
+    path.words()
+      .filter_map(word => word.strip_prefix(command)?.to_float())
+      .map(x => day_at(chart, trip, x))
+  })
+
+  expect days_of[0] == planned
+  expect days_of[1] == List.filled_by(planned.size, row => planned[row] + trip.passages[row].days)
+}
+
+test "the words give the dates, stays and scores" {
+  spring = passage(0, 20, days: 10, scores: [1, 1, 9, 1, 1, 1, 1, 1, 1, 1, 1, 1])
+  chart = chart_of(voyage_from("2027-01-04", [spring, passage(1, 1, days: 1)]))
+  expect chart.contains(
+    each(
+      ">1 Mar 2027 to 19 Mar 2027 · 11 days at sea · total score 95, or 8.6 a day<",
+      ">1 Mar 2027 to 11 Mar 2027 · 10 days · score 9.0<",
+      ">18 Mar 2027 to 19 Mar 2027 · 1 day · score 5.0<",
+      ">8 weeks in port<",
+      ">1 week in port<",
+    )
+  )
 }

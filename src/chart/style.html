@@ -11,6 +11,13 @@
   .cell { stroke: #fffefb }
   .forbidden { fill: url(#hatch) }
   .season { font-size: 11px; font-style: italic; text-anchor: middle; fill: #8c2f2a }
+  .summary { font-size: 14px }
+  .trouble { font-weight: bold; fill: #b3261e }
+  .route, .route-edge { fill: none; stroke: #12283f; stroke-width: 2.5px; stroke-linejoin: round }
+  .route-edge { stroke: #fffefb; stroke-width: 5px }
+  .departure { fill: #12283f; stroke: #fffefb; stroke-width: 1.5px }
+  .terminus { fill: #fffefb; stroke: #12283f; stroke-width: 2px }
+  .stay { font-size: 11px }
 </style>
 <defs>
   <pattern id="hatch" width="6" height="6" patternUnits="userSpaceOnUse" patternTransform="rotate(45)">

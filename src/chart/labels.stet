@@ -1,0 +1,67 @@
+// The chart's words: its summary, and the lines beside each band.
+import markup
+import time
+import ../planner { Itinerary }
+import ../voyage { Passage, Voyage }
+import ./layout { band_top, margin, text_width }
+import ./seasons { month_name }
+
+// `style` is a class in style.html.
+pub data Label { text: Text, style: Text = "detail" }
+
+pub fn Label.width(self) -> Int {
+  text_width(@text, if @style == "name" { 15 } else { 12 })
+}
+
+fn date_text(day: Int) -> Text {
+  date = time.Date.from_day_number(day)
+  "{date.day} {month_name(date.month)} {date.year}"
+}
+
+fn average(total: Int, days: Int) -> Text { (F64(total) / F64(days)).to_fixed(1) }
+
+pub fn summary(voyage: Voyage, itinerary: Itinerary) -> Label {
+  reached = itinerary.departures.size
+  if voyage.passages.get(reached) is some(blocked) {
+    text = "No itinerary: passage {reached + 1}, {blocked.name}, can’t be reached."
+    return Label { text, style: "summary trouble" }
+  }
+
+  days = voyage.passages.sum(passage => passage.days)
+  first = date_text(itinerary.departures[0])
+  last = date_text(voyage.stay_start(itinerary.departures, reached))
+  score = "total score {itinerary.total.with_commas()}, or {average(itinerary.total, days)} a day"
+  Label {
+    text: "{first} to {last} · {days.with_noun("day", "days")} at sea · {score}",
+    style: "summary",
+  }
+}
+
+fn sailing(passage: Passage, departure: Int) -> Label {
+  dates = "{date_text(departure)} to {date_text(departure + passage.days)}"
+  score = average(passage.score(departure), passage.days)
+  Label { text: "{dates} · {passage.days.with_noun("day", "days")} · score {score}" }
+}
+
+// Returns the lines beside each band.
+pub fn for_rows(voyage: Voyage, itinerary: Itinerary) -> List<List<Label>> {
+  var rows = List<List<Label>>()
+  for row, passage in voyage.passages {
+    var lines: List<Label> = [Label { text: "{row + 1}. {passage.name}", style: "name" }]
+    if itinerary.departures.get(row) is some(departure) { lines.push(sailing(passage, departure)) }
+    rows.push(lines)
+  }
+
+  rows
+}
+
+pub fn draw(lines: [Label], row: Int) -> Html {
+  var texts = List<Html>()
+  for index, line in lines {
+    texts.push(
+      "<text class='{line.style}' x='{margin}' y='{band_top(row) + 6 + 16 * index}'>{line.text}</text>"
+    )
+  }
+
+  "<g>{texts}</g>\n"
+}
