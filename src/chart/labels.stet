@@ -2,6 +2,7 @@
 import markup
 import time
 import ../planner { Itinerary }
+import ../slip { Slip, last_departure }
 import ../voyage { Passage, Voyage }
 import ./layout { band_top, margin, text_width }
 import ./seasons { month_name }
@@ -43,12 +44,40 @@ fn sailing(passage: Passage, departure: Int) -> Label {
   Label { text: "{dates} · {passage.days.with_noun("day", "days")} · score {score}" }
 }
 
-// Returns the lines beside each band.
-pub fn for_rows(voyage: Voyage, itinerary: Itinerary) -> List<List<Label>> {
+fn slipping(slip: Slip, departure: Int, row: Int) -> Label {
+  limit = match slip.limit {
+    :longest_stay => "stay limit"
+    :season_of(index) if index == row => "season closes"
+    :season_of(index) => "season of passage {index + 1}"
+  }
+
+  if slip.weeks == 0 {
+    return Label { text: "Can’t slip a week ({limit})", style: "tight" }
+  }
+
+  latest = date_text(departure + 7 * slip.weeks)
+  Label {
+    text: "Can slip {slip.weeks.with_noun("week", "weeks")}, to {latest} ({limit})",
+    style: "slack",
+  }
+}
+
+fn season_end(passage: Passage, departure: Int) -> Label {
+  last = last_departure(passage, departure) else return Label { text: "No forbidden season ahead" }
+  Label { text: "Last departure this season: {date_text(last)}" }
+}
+
+// Returns the lines beside each band. `slips` is empty if the voyage can't be finished.
+pub fn for_rows(voyage: Voyage, itinerary: Itinerary, slips: [Slip]) -> List<List<Label>> {
   var rows = List<List<Label>>()
   for row, passage in voyage.passages {
     var lines: List<Label> = [Label { text: "{row + 1}. {passage.name}", style: "name" }]
-    if itinerary.departures.get(row) is some(departure) { lines.push(sailing(passage, departure)) }
+    if itinerary.departures.get(row) is some(departure) {
+      lines.push(sailing(passage, departure))
+      if slips.get(row) is some(slip) { lines.push(slipping(slip, departure, row)) }
+      lines.push(season_end(passage, departure))
+    }
+
     rows.push(lines)
   }
 
@@ -59,7 +88,7 @@ pub fn draw(lines: [Label], row: Int) -> Html {
   var texts = List<Html>()
   for index, line in lines {
     texts.push(
-      "<text class='{line.style}' x='{margin}' y='{band_top(row) + 6 + 16 * index}'>{line.text}</text>"
+      "<text class='{line.style}' x='{margin}' y='{band_top(row) + 4 + 16 * index}'>{line.text}</text>"
     )
   }
 

@@ -2,6 +2,7 @@
 import markup
 import time
 import ../planner { Itinerary }
+import ../slip { Slip }
 import ../voyage { Voyage }
 import ./labels
 import ./layout { Layout, band_top, margin, px, text_width }
@@ -10,12 +11,29 @@ import ./thread
 
 const style: Html = embed "style.html"
 
+// Returns the last day that the chart has to show.
+fn last_day_shown(voyage: Voyage, departures: [Int], slips: [Slip]) -> Int {
+  var last = voyage.stay_start(departures, departures.size)
+  for row, slip in slips {
+    last = max(last, departures[row] + 7 * slip.weeks + voyage.passages[row].days)
+  }
+
+  last
+}
+
 pub fn svg(voyage: Voyage, itinerary: Itinerary) -> Text {
+  departures = itinerary.departures
+  slips: List<Slip> = if departures.size == voyage.passages.size {
+    slip.slips(voyage, departures)
+  } else {
+    []
+  }
+
   summary = labels.summary(voyage, itinerary)
-  rows = labels.for_rows(voyage, itinerary)
+  rows = labels.for_rows(voyage, itinerary, slips)
   label_width =
     rows.flat_map(lines => lines.map(line => line.width())).max() else panic("every row has a name")
-  last_day = voyage.stay_start(itinerary.departures, itinerary.departures.size)
+  last_day = last_day_shown(voyage, departures, slips)
   layout =
     Layout.covering(voyage.start, time.Date.from_day_number(last_day), margin + label_width + 12)
 
@@ -23,9 +41,15 @@ pub fn svg(voyage: Voyage, itinerary: Itinerary) -> Text {
   for row, passage in voyage.passages {
     parts.push(labels.draw(rows[row], row))
     parts.push(seasons.band(layout, passage, row))
+    departure = departures.get(row) else continue
+    parts.push(thread.last_chance(layout, passage, departure, row))
+    if slips.get(row) is some(room) {
+      parts.push(thread.slip_area(layout, passage, departure, room, row))
+    }
   }
 
-  parts.push(thread.route(layout, voyage, itinerary.departures))
+  for row, passage in voyage.passages { parts.push(seasons.score_numbers(layout, passage, row)) }
+  parts.push(thread.route(layout, voyage, departures))
 
   heading_width = max(text_width(voyage.title, 30), text_width(summary.text, 15))
   width = px(max(layout.right(), F64(margin + heading_width)) + F64(2 * margin))

@@ -1,5 +1,5 @@
 import random
-import ../helpers { passage, voyage_from }
+import ../helpers { between, day, passage, voyage_from }
 import ../model { random_voyage }
 import ../planner
 import ../voyage { Passage }
@@ -67,4 +67,29 @@ test "the words give the dates, stays and scores" {
       ">1 week in port<",
     )
   )
+}
+
+test "a slip is drawn to its latest departure, and says what stops it" {
+  closing = passage(1, 9, days: 7, forbidden: [between("03-01", "06-30")])
+  trip = voyage_from("2027-01-01", [passage(0, 40, days: 7), closing, passage(2, 2, days: 7)])
+  chart = chart_of(trip)
+  expect numbers(chart, "slip", "x2").map(x => day_at(chart, trip, x))
+    == [day("2027-02-05"), day("2027-02-19")]
+  expect numbers(chart, "last-departure", "cx").map(x => day_at(chart, trip, x))
+    == [day("2027-02-21")]
+  expect chart.contains(
+    each(
+      ">Can slip 5 weeks, to 5 Feb 2027 (season of passage 2)<",
+      ">Can slip 5 weeks, to 19 Feb 2027 (season closes)<",
+      ">Can’t slip a week (stay limit)<",
+      ">Last departure this season: 21 Feb 2027<",
+      ">No forbidden season ahead<",
+    )
+  )
+}
+
+test "the months reach as far as the longest slip" {
+  trip = voyage_from("2027-01-01", [passage(0, 100, days: 7), passage(0, 0, days: 7)])
+  chart = chart_of(trip)
+  expect numbers(chart, "slip", "x2").map(x => day_at(chart, trip, x)) == [day("2027-01-01") + 700]
 }

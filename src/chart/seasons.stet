@@ -86,18 +86,28 @@ fn hatching(layout: Layout, closure: Closure, top: Int) -> Html {
 
 pub fn band(layout: Layout, passage: Passage, row: Int) -> Html {
   top = band_top(row)
-  var cells = List<Html>(), numbers = List<Html>()
+  var cells = List<Html>()
   for month in layout.months() {
     (left, right) = month_edges(layout, month)
-    score = passage.scores[month.month - 1]
+    fill = shade(passage.scores[month.month - 1])
     cells.push(
-      "<rect class='cell' x='{px(left)}' y='{top}' width='{px(right - left)}' height='{band_height}' fill='{shade(score)}'/>"
-    )
-    numbers.push(
-      "<text class='score' x='{px((left + right) / 2.0)}' y='{top + band_height - 5}'>{score}</text>"
+      "<rect class='cell' x='{px(left)}' y='{top}' width='{px(right - left)}' height='{band_height}' fill='{fill}'/>"
     )
   }
 
   hatched = closures(layout, passage).map(closure => hatching(layout, closure, top))
-  "<g>{cells}{hatched}{numbers}</g>\n"
+  "<g>{cells}{hatched}</g>\n"
+}
+
+// These are apart from the band, so that they can go on top of a slip's shading.
+pub fn score_numbers(layout: Layout, passage: Passage, row: Int) -> Html {
+  y = band_top(row) + band_height - 5
+  var numbers = List<Html>()
+  for month in layout.months() {
+    (left, right) = month_edges(layout, month)
+    score = passage.scores[month.month - 1]
+    numbers.push("<text class='score' x='{px((left + right) / 2.0)}' y='{y}'>{score}</text>")
+  }
+
+  "<g>{numbers}</g>\n"
 }

@@ -5,7 +5,8 @@ fn year_from(first: Str) -> Layout { Layout.covering(date(first), date(first), l
 
 test "a band has each month's score and shade, from the month of the start" {
   leg = passage(0, 0, days: 1, scores: [0, 1, 2, 3, 4, 5, 6, 7, 8, 9, 10, 10])
-  drawn = band(year_from("2027-11-20"), leg, 0).xml()
+  year = year_from("2027-11-20")
+  drawn = band(year, leg, 0).xml() + score_numbers(year, leg, 0).xml()
   scores = [10, 10, 0, 1, 2, 3, 4, 5, 6, 7, 8, 9]
   expect drawn.split_text("fill='").list()[1..].map(rest => rest.cut('\'').0)
     == scores.map(score => shade(score))

@@ -18,6 +18,12 @@
   .departure { fill: #12283f; stroke: #fffefb; stroke-width: 1.5px }
   .terminus { fill: #fffefb; stroke: #12283f; stroke-width: 2px }
   .stay { font-size: 11px }
+  .slip { stroke: #e68a00; stroke-width: 6px }
+  .slip-area { fill: #ffd25e; fill-opacity: 0.85 }
+  .slack { fill: #945600 }
+  .tight { fill: #b3261e }
+  .last-chance { fill: none; stroke: #12283f; stroke-width: 1.2px; stroke-dasharray: 2 3 }
+  .last-departure { fill: #fffefb; stroke: #12283f; stroke-width: 1.2px }
 </style>
 <defs>
   <pattern id="hatch" width="6" height="6" patternUnits="userSpaceOnUse" patternTransform="rotate(45)">

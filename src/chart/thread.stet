@@ -1,6 +1,7 @@
 // The itinerary as one line, which slants across a band at sea and runs between bands in port.
 import markup
-import ../voyage { Voyage }
+import ../slip { Slip, last_departure }
+import ../voyage { Passage, Voyage }
 import ./layout { Layout, band_height, band_top, gap_height, px }
 
 fn port_level(row: Int) -> Int { band_top(row) - gap_height / 2 }
@@ -28,6 +29,40 @@ pub fn route(layout: Layout, voyage: Voyage, departures: [Int]) -> Html {
     <path class='route-edge' d='{path}'/><path class='route' d='{path}'/>{marks}
     <circle class='terminus' cx='{start}' cy='{port_level(0)}' r='4'/>
     <circle class='terminus' cx='{end}' cy='{port_level(departures.size)}' r='4'/>
+
+    """
+}
+
+// Shades all that the passage sweeps over as it slips, under a bar that ends on the latest
+// departure.
+pub fn slip_area(layout: Layout, passage: Passage, departure: Int, slip: Slip, row: Int) -> Html {
+  if slip.weeks == 0 { return "" }
+  top = band_top(row)
+  bottom = top + band_height
+  latest = departure + 7 * slip.weeks
+  [leaves, arrives, leaves_late, arrives_late] = [
+    departure,
+    departure + passage.days,
+    latest,
+    latest + passage.days,
+  ].map(day => px(layout.noon(day))) else panic("there are four corners")
+  """
+    <path class='slip-area' d='M{leaves} {top} H{leaves_late} L{arrives_late} {bottom} H{arrives} Z'/>
+    <line class='slip' x1='{leaves}' x2='{leaves_late}' y1='{top}' y2='{top}'/>
+
+    """
+}
+
+// Draws the last passage that would beat the next forbidden season, if that's on the page.
+pub fn last_chance(layout: Layout, passage: Passage, departure: Int, row: Int) -> Html {
+  last = last_departure(passage, departure) else return ""
+  if last + passage.days > layout.last_day() { return "" }
+  top = band_top(row)
+  leaves = px(layout.noon(last))
+  arrives = px(layout.noon(last + passage.days))
+  """
+    <path class='last-chance' d='M{px(layout.noon(departure))} {top} H{leaves} L{arrives} {top + band_height}'/>
+    <circle class='last-departure' cx='{leaves}' cy='{top}' r='3'/>
 
     """
 }
