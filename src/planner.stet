@@ -8,8 +8,9 @@ import ./voyage {
 }
 import ./windows
 
-// There's a departure day for each passage, up to the first one that can't be reached.
-pub data Itinerary { departures: List<Int>, total: Int }
+// There's a departure day for each passage, up to the first one that can't be reached. `refused`
+// has every day on which the stays would let that one leave, and each meets a forbidden season.
+pub data Itinerary { departures: List<Int>, total: Int, refused: List<Int> = [] }
 
 // The best total score so far, and the week of arrival in the port before that led to it.
 data Arrival { total: Size, previous_week: Int }
@@ -25,6 +26,18 @@ fn rank(arrival: Arrival?) -> Int { arrival?.total else -1 }
 fn Port.best_weeks(self, passage: Passage) -> List<Int> {
   spare_weeks = passage.stay.max_weeks - passage.stay.min_weeks
   windows.best_positions(@arrivals.map(arrival => rank(arrival)), spare_weeks)
+}
+
+// Returns the days on which the passage could leave this port, if it had no forbidden seasons.
+fn Port.ready_days(self, passage: Passage) -> List<Int> {
+  var days = List<Int>()
+  for week, previous_week in @best_weeks(passage) {
+    if @arrivals[previous_week] is not none {
+      days.push(@first_day + 7 * (passage.stay.min_weeks + week))
+    }
+  }
+
+  days
 }
 
 // Returns the port at the other end of the passage.
@@ -136,7 +149,8 @@ pub fn best_itinerary(voyage: Voyage) -> Itinerary {
   }
 
   ports = reachable_ports(voyage)
-  totals = ports[ports.size - 1].arrivals.map(arrival => rank(arrival))
+  furthest = ports[ports.size - 1]
+  totals = furthest.arrivals.map(arrival => rank(arrival))
   week = totals.find_max_by(total => total) else panic("a reachable port has an arrival")
   prove every rival: List<Int> {
     if is_legal(voyage, rival) and rival.size == ports.size - 1 {
@@ -146,5 +160,11 @@ pub fn best_itinerary(voyage: Voyage) -> Itinerary {
     last_port_bounds(voyage, ports, totals[week], rival)
   }
 
-  Itinerary { departures: departures_to(voyage, ports, week), total: totals[week] }
+  refused: List<Int> = if voyage.passages.get(ports.size - 1) is some(blocked) {
+    furthest.ready_days(blocked)
+  } else {
+    []
+  }
+
+  Itinerary { departures: departures_to(voyage, ports, week), total: totals[week], refused }
 }

@@ -48,3 +48,19 @@ test "agrees with trying every itinerary" (seed: u64) {
     for index, departure in found.departures { expect departure <= rival[index] }
   }
 }
+
+test "the refused days are all those on which the blocked passage was ready" (seed: u64) {
+  var rng = random.new(seed)
+  drawn = random_voyage(edit rng)
+  found = best_itinerary(drawn)
+  blocked = found.departures.size
+  if blocked == drawn.passages.size {
+    expect found.refused.is_empty()
+    return
+  }
+
+  var fearless = drawn
+  fearless.passages[blocked].forbidden.clear()
+  ready = Model(fearless).itineraries(blocked + 1).map(departures => departures[blocked])
+  expect found.refused == Set.of(ready).keys().sorted()
+}

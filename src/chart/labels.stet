@@ -67,6 +67,17 @@ fn season_end(passage: Passage, departure: Int) -> Label {
   Label { text: "Last departure this season: {date_text(last)}" }
 }
 
+fn dead_end(refused: [Int]) -> List<Label> {
+  first = date_text(refused[0])
+  last = date_text(refused[refused.size - 1])
+  ready = if refused.size == 1 { "Ready only on {first}" } else { "Ready from {first} to {last}" }
+  [
+    Label { text: "Can’t be reached", style: "trouble" },
+    Label { text: ready },
+    Label { text: "Every departure meets a forbidden season" },
+  ]
+}
+
 // Returns the lines beside each band. `slips` is empty if the voyage can't be finished.
 pub fn for_rows(voyage: Voyage, itinerary: Itinerary, slips: [Slip]) -> List<List<Label>> {
   var rows = List<List<Label>>()
@@ -76,6 +87,8 @@ pub fn for_rows(voyage: Voyage, itinerary: Itinerary, slips: [Slip]) -> List<Lis
       lines.push(sailing(passage, departure))
       if slips.get(row) is some(slip) { lines.push(slipping(slip, departure, row)) }
       lines.push(season_end(passage, departure))
+    } else if row == itinerary.departures.size {
+      lines.append(dead_end(itinerary.refused))
     }
 
     rows.push(lines)

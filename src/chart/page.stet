@@ -12,7 +12,12 @@ import ./thread
 const style: Html = embed "style.html"
 
 // Returns the last day that the chart has to show.
-fn last_day_shown(voyage: Voyage, departures: [Int], slips: [Slip]) -> Int {
+fn last_day_shown(voyage: Voyage, itinerary: Itinerary, slips: [Slip]) -> Int {
+  departures = itinerary.departures
+  if itinerary.refused.last() is some(latest) {
+    return latest + voyage.passages[departures.size].days
+  }
+
   var last = voyage.stay_start(departures, departures.size)
   for row, slip in slips {
     last = max(last, departures[row] + 7 * slip.weeks + voyage.passages[row].days)
@@ -33,7 +38,7 @@ pub fn svg(voyage: Voyage, itinerary: Itinerary) -> Text {
   rows = labels.for_rows(voyage, itinerary, slips)
   label_width =
     rows.flat_map(lines => lines.map(line => line.width())).max() else panic("every row has a name")
-  last_day = last_day_shown(voyage, departures, slips)
+  last_day = last_day_shown(voyage, itinerary, slips)
   layout =
     Layout.covering(voyage.start, time.Date.from_day_number(last_day), margin + label_width + 12)
 
@@ -49,6 +54,12 @@ pub fn svg(voyage: Voyage, itinerary: Itinerary) -> Text {
   }
 
   for row, passage in voyage.passages { parts.push(seasons.score_numbers(layout, passage, row)) }
+  reached = departures.size
+  if voyage.passages.get(reached) is some(blocked) {
+    parts.push(thread.dead_end(layout, blocked, itinerary.refused, reached))
+    for row in reached + 1..rows.size { parts.push(thread.veil(layout, row)) }
+  }
+
   parts.push(thread.route(layout, voyage, departures))
 
   heading_width = max(text_width(voyage.title, 30), text_width(summary.text, 15))

@@ -93,3 +93,26 @@ test "the months reach as far as the longest slip" {
   chart = chart_of(trip)
   expect numbers(chart, "slip", "x2").map(x => day_at(chart, trip, x)) == [day("2027-01-01") + 700]
 }
+
+test "the chart names the first passage that can't be reached, and shows what was tried" {
+  closed = passage(1, 2, days: 7, forbidden: [between("12-01", "06-30")])
+  trip = voyage_from("2027-01-01", [
+    passage(0, 1, days: 7),
+    Passage { ..closed, name: "Fiji to Opua" },
+    closed,
+  ])
+  chart = chart_of(trip)
+  expect chart.contains(">No itinerary: passage 2, Fiji to Opua, can’t be reached.<")
+  expect chart.contains(">Ready from 15 Jan 2027 to 29 Jan 2027<")
+  expect numbers(chart, "refused", "cx").map(x => day_at(chart, trip, x))
+    == [day("2027-01-15"), day("2027-01-22"), day("2027-01-29")]
+  expect numbers(chart, "blocked", "y") == [F64(band_top(1))]
+  expect not chart.contains("Can slip")
+}
+
+test "the very first passage can be the one" {
+  chart = chart_of(voyage_from("2027-01-01", [
+    passage(0, 0, days: 400, forbidden: [between("05-01", "05-01")]),
+  ]))
+  expect chart.contains(each(">No itinerary: passage 1, A to B,", ">Ready only on 1 Jan 2027<"))
+}

@@ -24,6 +24,10 @@
   .tight { fill: #b3261e }
   .last-chance { fill: none; stroke: #12283f; stroke-width: 1.2px; stroke-dasharray: 2 3 }
   .last-departure { fill: #fffefb; stroke: #12283f; stroke-width: 1.2px }
+  .blocked { fill: none; stroke: #b3261e; stroke-width: 2px }
+  .refused-route { stroke: #b3261e; stroke-opacity: 0.55 }
+  .refused { fill: #b3261e; stroke: #fffefb }
+  .veil { fill: #fffefb; fill-opacity: 0.55 }
 </style>
 <defs>
   <pattern id="hatch" width="6" height="6" patternUnits="userSpaceOnUse" patternTransform="rotate(45)">

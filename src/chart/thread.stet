@@ -66,3 +66,23 @@ pub fn last_chance(layout: Layout, passage: Passage, departure: Int, row: Int) -
 
     """
 }
+
+// Outlines the passage that can't be reached, and draws each way that it was tried.
+pub fn dead_end(layout: Layout, passage: Passage, refused: [Int], row: Int) -> Html {
+  top = band_top(row)
+  var tries = List<Html>()
+  for departure in refused {
+    leaves = px(layout.noon(departure))
+    arrives = px(layout.noon(departure + passage.days))
+    tries.push("<path class='refused-route' d='M{leaves} {top} L{arrives} {top + band_height}'/>")
+    tries.push("<circle class='refused' cx='{leaves}' cy='{top}' r='3'/>")
+  }
+
+  width = px(layout.right() - F64(layout.left))
+  "<rect class='blocked' x='{layout.left}' y='{top}' width='{width}' height='{band_height}'/>{tries}\n"
+}
+
+// Fades a passage that comes after the one that can't be reached.
+pub fn veil(layout: Layout, row: Int) -> Html {
+  "<rect class='veil' x='0' y='{band_top(row) - 10}' width='{px(layout.right())}' height='{band_height + 20}'/>\n"
+}
