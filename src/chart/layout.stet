@@ -5,7 +5,7 @@ import unicode
 pub const margin = 28
 pub const band_height = 50
 pub const gap_height = 30  // between two bands, where the stay in port is drawn
-const first_band_top = 176
+const first_band_top = 198
 const min_timeline_width = 1000
 
 // The timeline has every month from `first_month` to `last_month`, and begins at `left`.

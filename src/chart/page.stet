@@ -6,6 +6,7 @@ import ../slip { Slip }
 import ../voyage { Voyage }
 import ./labels
 import ./layout { Layout, band_top, margin, px, text_width }
+import ./legend
 import ./seasons
 import ./thread
 
@@ -42,7 +43,10 @@ pub fn svg(voyage: Voyage, itinerary: Itinerary) -> Text {
   layout =
     Layout.covering(voyage.start, time.Date.from_day_number(last_day), margin + label_width + 12)
 
-  var parts: List<Html> = [seasons.calendar(layout, rows.size)]
+  var parts: List<Html> = [
+    legend.draw(itinerary.refused.is_empty()),
+    seasons.calendar(layout, rows.size),
+  ]
   for row, passage in voyage.passages {
     parts.push(labels.draw(rows[row], row))
     parts.push(seasons.band(layout, passage, row))

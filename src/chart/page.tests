@@ -116,3 +116,11 @@ test "the very first passage can be the one" {
   ]))
   expect chart.contains(each(">No itinerary: passage 1, A to B,", ">Ready only on 1 Jan 2027<"))
 }
+
+test "the legend explains slips or refusals, whichever the chart has" {
+  open = chart_of(voyage_from("2027-01-01", [passage(0, 4, days: 3)]))
+  closed =
+    chart_of(voyage_from("2027-01-01", [passage(0, 4, 3, forbidden: [between("01-01", "12-31")])]))
+  expect open.contains(">room to slip") and not open.contains(">departure that meets")
+  expect closed.contains(">departure that meets") and not closed.contains(">room to slip")
+}
