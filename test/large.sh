@@ -1,0 +1,27 @@
+#!/bin/sh
+# Runs the built program, $PROGRAM, on voyages far larger than any real one.
+set -eu
+
+# Writes a voyage of $1 passages, each after a stay of up to $2 weeks.
+voyage() {
+  echo 'start 2027-01-04'
+  for number in $(seq "$1"); do
+    echo "passage Leg $number"
+    echo "stay 0 to $2 weeks"
+    echo 'sail 12 days'
+    echo 'scores 1 2 3 4 5 6 7 8 9 10 5 0'
+    echo 'avoid Nov 15 to Mar: cyclones'
+  done
+}
+
+expect_departures() {
+  found=$(grep -o "class='departure'" chart.svg | wc -l)
+  [ "$found" -eq "$1" ] || { echo "expected $1 departures, but got $found"; exit 1; }
+}
+
+voyage 100 104 | "$PROGRAM" -o chart.svg
+expect_departures 100
+
+# These stays could last until the calendar's final century.
+voyage 10 41500 | "$PROGRAM" -o chart.svg
+expect_departures 10
