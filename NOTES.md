@@ -22,3 +22,17 @@
    within our stays. One week more, and we can't.
 6. The chart shows the itinerary that was found, over the right months.
 7. A mistake in our file is reported, and never skipped or guessed at.
+
+## Other rules
+- Among itineraries with the same total, every departure is the earliest. A better total always
+  wins, however small the gain and however long the wait that the stays allow.
+- Each slip supposes that the earlier passages left as planned, and ignores the score. If a season
+  and the stay end it in the same week, the chart names the season.
+- With no itinerary, the chart threads the best one as far as it goes, with no slips. It marks each
+  day on which any itinerary would be ready for the passage that can't be reached.
+- A season that ends on `Feb 28` leaves February 29 open. One that ends on `Feb` or `Feb 29` doesn't.
+- The months run from the start to two months past the last thing that's planned, and at least a
+  year. A last departure beyond them is given in words alone.
+- A comment is a line that begins with `#`, or what follows a `#` that stands alone.
+- `title` is optional. A voyage whose longest stays would take it past the year 9999 is refused.
+- The chart is never saved over the file that's named as the voyage.
