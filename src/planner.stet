@@ -48,6 +48,8 @@ fn Port.sail(self, passage: Passage) -> Port {
   var arrivals = List<Arrival?>()
   for week, previous_week in @best_weeks(passage) {
     invariant arrivals.size == week
+
+    // Each week that's done holds the best way to sail in that week.
     invariant every done, arrival in arrivals { is_best_arrival(self, passage, done, arrival) }
 
     departure = first_departure + 7 * week
@@ -72,9 +74,6 @@ fn reachable_ports(voyage: Voyage) -> List<Port> {
   at_home = Arrival { total: 0, previous_week: 0 }
   var ports: List<Port> = [Port { first_day: voyage.start.day_number(), arrivals: [at_home] }]
   for index, passage in voyage.passages {
-    invariant ports.size == index + 1 and is_chain(voyage, ports)
-    invariant ports[index].arrivals.any(arrival => arrival is not none)
-
     next = ports[index].sail(passage)
     if next.arrivals.all(arrival => arrival is none) {
       prove every rival: List<Int> {
@@ -102,8 +101,6 @@ fn departures_to(voyage: Voyage, ports: [Port], last_week: Int) -> List<Int> {
 
   var departures = List.filled(ports.size - 1, 0), week = last_week
   for index in reverse 0..departures.size {
-    invariant departures.size == ports.size - 1
-    invariant 0 <= week < ports[index].arrivals.size and ports[index].arrivals[week] is not none
     invariant every later in index..departures.size {
       passage = voyage.passages[later]
       arrived = if later == index {

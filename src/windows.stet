@@ -22,6 +22,8 @@ pub fn best_positions(values: [Int], reach: Size) -> List<Int> {
   var best = List.filled_by(values.size, at => at), covered = 0
   while covered < reach {
     invariant 0 <= covered <= reach and best.size == values.size + covered
+
+    // So far, `best` is the answer for windows that reach back `covered` places.
     invariant every end, at in best { is_best_between(values, end - covered, end, at) }
 
     step = min(covered + 1, reach - covered)

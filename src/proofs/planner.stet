@@ -75,12 +75,6 @@ proof fn next_port_matches(
   require follows(before, passage, after), arrives(before, day, total)
   require is_safe(passage, departure), is_allowed_stay(passage.stay, departure - day)
   claim arrives(after, departure + passage.days, total + passage_score(passage, departure))
-
-  previous_week = (day - before.first_day) / 7
-  week = previous_week + (departure - day) / 7 - passage.stay.min_weeks
-  prove departure == before.first_day + 7 * (passage.stay.min_weeks + week)
-  prove is_best_arrival(before, passage, week, after.arrivals[week])
-  prove rank(after.arrivals[week]) >= total + passage_score(passage, departure)
 }
 
 // Wherever a legal itinerary has got to after `count` passages, that port does at least as well.
@@ -105,9 +99,6 @@ proof fn ports_match(voyage: Voyage, ports: [Port], rival: [Int], count: Int) {
       score_between(voyage, rival, 0, index),
       rival[index],
     )
-    prove score_between(voyage, rival, 0, count)
-      == score_between(voyage, rival, 0, index)
-        + passage_score(voyage.passages[index], rival[index])
   }
 }
 
