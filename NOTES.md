@@ -27,7 +27,8 @@
 - Among itineraries with the same total, every departure is the earliest. A better total always
   wins, however small the gain and however long the wait that the stays allow.
 - Each slip supposes that the earlier passages left as planned, and ignores the score. If a season
-  and the stay end it in the same week, the chart names the season.
+  and the stay end it in the same week, the chart names the season, and of several seasons, the
+  earliest passage's.
 - With no itinerary, the chart threads the best one as far as it goes, with no slips. It marks each
   day on which any itinerary would be ready for the passage that can't be reached.
 - A season that ends on `Feb 28` leaves February 29 open. One that ends on `Feb` or `Feb 29` doesn't.

@@ -1,9 +1,10 @@
-// Small voyages to generate, and a slow model that tries every itinerary. The model is written from
-// the rules, and calls none of the program's functions.
+// Voyages to generate, and a slow model that tries every itinerary. The model is written from the
+// rules, and calls none of the program's functions.
 import random
 import time
 import ./helpers { date }
 import ./season { MonthDay, Season }
+import ./slip { Slip }
 import ./voyage { Passage, Score, Stay, Voyage }
 
 // Draws a voyage of up to four passages, with few scores so that ties are common.
@@ -20,6 +21,33 @@ pub fn random_voyage(edit rng: random.Rng) -> Voyage {
   }
 
   Voyage { title: "Test", start: after(date("2027-09-01"), rng.below(366)), passages }
+}
+
+// Draws a voyage of up to twelve passages, whose stays vary by up to a year, and a legal itinerary
+// for it. Most stays are near their minimums, so that a delay carries a long way down the voyage.
+pub fn long_voyage(edit rng: random.Rng) -> (Voyage, List<Int>) {
+  start = after(date("2027-09-01"), rng.below(366))
+  var passages = List<Passage>(), departures = List<Int>(), arrival: Int = start.day_number()
+  for number in 1..=rng.between(3, 12) {
+    min_weeks = rng.below(8)
+    spare_weeks = rng.below(if rng.below(4) == 0 { 20 } else { 2 })
+    stay = Stay { min_weeks, max_weeks: min_weeks + spare_weeks + rng.below(34) }
+    departure = arrival + 7 * (min_weeks + spare_weeks)
+    days = 1 + rng.below(40)
+    arrival = departure + days
+
+    var scores: [Score; 12] = [0; 12], forbidden = List<Season>()
+    for month in 0..12 { scores[month] = rng.below(11) }
+    for _ in 0..rng.below(3) {
+      season = Season { ..random_season(edit rng), name: ["", "ice", "gales"][rng.below(3)] }
+      if is_clear(days_of(season), departure, arrival) { forbidden.push(season) }
+    }
+
+    passages.push(Passage { name: "Leg {number}", stay, days, scores, forbidden })
+    departures.push(departure)
+  }
+
+  (Voyage { title: "Test", start, passages }, departures)
 }
 
 // Half of them are short enough to fall between two weekly departures.
@@ -47,6 +75,12 @@ fn days_of(season: Season) -> Set<(Int, Int)> {
   }
 }
 
+fn is_clear(forbidden: Set<(Int, Int)>, first: Int, last: Int) -> Bool {
+  time.Date.from_day_number(first)
+    .through(time.Date.from_day_number(last))
+    .all(today => not forbidden.has((today.month, today.day)))
+}
+
 pub type Model { voyage: Voyage, forbidden: List<Set<(Int, Int)>> }
 
 pub fn Model.new(voyage: Voyage) -> Model {
@@ -62,9 +96,7 @@ pub fn Model.new(voyage: Voyage) -> Model {
 
 // Reports whether the passage is open on every day from `first` to `last`.
 pub fn Model.is_open(self, index: Int, first: Int, last: Int) -> Bool {
-  time.Date.from_day_number(first)
-    .through(time.Date.from_day_number(last))
-    .all(today => not @forbidden[index].has((today.month, today.day)))
+  is_clear(@forbidden[index], first, last)
 }
 
 // Returns every legal list of departures for the first `count` passages, earliest first.
@@ -99,4 +131,61 @@ pub fn Model.total(self, departures: [Int]) -> Int {
   }
 
   total
+}
+
+// Returns the last day to leave before the passage meets a forbidden day, or none if it never does.
+// Even February 29 comes round within nine years.
+pub fn Model.last_departure(self, index: Int, planned: Int) -> Int? {
+  if @forbidden[index].is_empty() { return none }
+  days = @voyage.passages[index].days
+  for departure in planned..planned + 9 * 366 {
+    if not @is_open(index, departure + 1 + days, departure + 1 + days) { return departure }
+  }
+
+  panic("every season comes round")
+}
+
+// Leaves on this day, and then tries every stay in every later port. Returns the first passage that
+// none of those ways can sail by its deadline.
+fn Model.first_missed(self, deadlines: [Int?], delayed: Int, departure: Int) -> Int? {
+  var departures = Set.of([departure])
+  for index in delayed..deadlines.size {
+    if deadlines[index] is some(last) { departures.retain(day => day <= last) }
+    if departures.is_empty() { return index }
+
+    next = @voyage.passages.get(index + 1) else break
+    var later = Set<Int>()
+    for day in departures {
+      for weeks in next.stay.min_weeks..=next.stay.max_weeks {
+        later.add(day + @voyage.passages[index].days + 7 * weeks)
+      }
+    }
+
+    departures = later
+  }
+
+  none
+}
+
+// Delays each departure a week at a time, until something gives.
+pub fn Model.slips(self, planned: [Int]) -> List<Slip> {
+  deadlines = List.filled_by(planned.size, index => @last_departure(index, planned[index]))
+  var slips = List<Slip>(), arrival: Int = @voyage.start.day_number()
+  for index, passage in @voyage.passages {
+    var weeks = 0
+    while slips.size == index {
+      later = planned[index] + 7 * (weeks + 1)
+      if @first_missed(deadlines, index, later) is some(missed) {
+        slips.push(Slip { weeks, limit: :season_of(missed) })
+      } else if later - arrival > 7 * passage.stay.max_weeks {
+        slips.push(Slip { weeks, limit: :longest_stay })
+      }
+
+      weeks += 1
+    }
+
+    arrival = planned[index] + passage.days
+  }
+
+  slips
 }

@@ -1,6 +1,6 @@
 import random
 import ./helpers { between, day, passage, voyage_from }
-import ./model { Model, random_voyage }
+import ./model { Model, long_voyage, random_voyage }
 import ./planner
 
 test "the last departure arrives on the eve of the next forbidden season" {
@@ -29,6 +29,24 @@ test "a later season ends a slip, once the stays between have been cut short" {
   both = voyage_from("2027-01-01", [passage(0, 40, days: 7), second])
   expect slips(both, [day("2027-01-01"), day("2027-02-05")])
     == [Slip { weeks: 5, limit: :season_of(1) }, Slip { weeks: 1, limit: :longest_stay }]
+}
+
+test "a slip blames the passage whose season closes, however far on that is" {
+  open = passage(0, 40, days: 7)
+  closing = passage(0, 40, days: 7, forbidden: [between("03-01", "06-30")])
+  departures = ["2027-01-01", "2027-01-15", "2027-01-22", "2027-02-12"].map(text => day(text))
+  expect slips(voyage_from("2027-01-01", [open, open, open, closing]), departures)
+    == [4, 3, 3, 1].map(weeks => Slip { weeks, limit: :season_of(3) })
+}
+
+test "when two limits fall in the same week, a season is blamed, and the nearer one" {
+  first = passage(0, 3, days: 7, forbidden: [between("02-05", "06-30")])
+  second = passage(0, 3, days: 7, forbidden: [between("02-06", "06-30")])
+  departures = [day("2027-01-01"), day("2027-01-08")]
+  expect slips(voyage_from("2027-01-01", [first, second]), departures)
+    == [Slip { weeks: 3, limit: :season_of(0) }, Slip { weeks: 3, limit: :season_of(1) }]
+  expect slips(voyage_from("2027-01-01", [passage(0, 3, days: 7), second]), departures)[0]
+    == Slip { weeks: 3, limit: :season_of(1) }
 }
 
 test "a slip doesn't jump over a season of one day" {
@@ -60,4 +78,10 @@ test "every delay within the slip can be sailed in the same seasons, and no long
       .map(rival => (rival[index] - planned[index]) / 7)
     expect Set.of(delays) == Set.of(List.filled_by(slip.weeks + 1, weeks => weeks))
   }
+}
+
+test "a long voyage's slips, and what ends them, agree with trying every delay" (seed: u64) {
+  var rng = random.new(seed)
+  (drawn, planned) = long_voyage(edit rng)
+  expect slips(drawn, planned) == Model(drawn).slips(planned)
 }
