@@ -1,5 +1,9 @@
 // How late each departure of an itinerary can be, without waiting for another season.
-import ./voyage { Passage, Voyage, arrival_before, is_forbidden, is_legal, last_day }
+part proofs/slip
+
+import ./voyage {
+  Passage, Voyage, arrival_before, ends_in_calendar, is_forbidden, is_legal, is_safe, last_day,
+}
 
 // What a longer delay would break: the stay's maximum, or the season of the passage at this index,
 // which is the delayed one or a later one.
@@ -20,6 +24,55 @@ pub spec fn can_slip(voyage: Voyage, departures: [Int], index: Int, weeks: Int) 
   latest = departures[index] + 7 * weeks
   latest - arrival_before(voyage, departures, index) <= 7 * passage.stay.max_weeks
     and is_open(passage, departures[index], latest + passage.days)
+}
+
+// The passage can leave on either day, and no forbidden season lies between the two sailings.
+pub spec fn is_same_season(passage: Passage, planned: Int, actual: Int) -> Bool {
+  every day in min(planned, actual)..=max(planned, actual) + passage.days {
+    not is_forbidden(passage, day)
+  }
+}
+
+// `actual` keeps to the plan until this passage, leaves this many weeks late, and still finishes
+// the voyage within its stays and in the planned seasons.
+pub spec fn finishes_late(
+  voyage: Voyage,
+  planned: [Int],
+  index: Int,
+  weeks: Int,
+  actual: [Int],
+) -> Bool {
+  0 <= index < planned.size
+    and actual.size == planned.size
+    and is_legal(voyage, actual)
+    and actual[index] == planned[index] + 7 * weeks
+    and every at in 0..planned.size {
+      (at >= index or actual[at] == planned[at])
+        and is_same_season(voyage.passages[at], planned[at], actual[at])
+    }
+}
+
+// How many weeks the stays before the first `count` passages last beyond their minimums.
+pub spec fn spare_weeks(voyage: Voyage, planned: [Int], count: Int) -> Int {
+  if not 0 < count <= min(planned.size, voyage.passages.size) { return 0 }
+  at = count - 1
+  stayed = (planned[at] - arrival_before(voyage, planned, at)) / 7
+  spare_weeks(voyage, planned, at) + stayed - voyage.passages[at].stay.min_weeks
+}
+
+// The departures if this passage leaves late, and each later stay is cut as far as it has to be,
+// and may be, to get back to the plan.
+pub spec fn catching_up(voyage: Voyage, planned: [Int], index: Int, weeks: Int) -> [Int] {
+  range_list(0, planned.size).map(at => {
+    made_up = spare_weeks(voyage, planned, at + 1) - spare_weeks(voyage, planned, index + 1)
+    if at < index { planned[at] } else { planned[at] + 7 * max(weeks - made_up, 0) }
+  })
+}
+
+pub spec fn can_catch_up(voyage: Voyage, planned: [Int], index: Int, most_weeks: Int) -> Bool {
+  most_weeks >= 0 and every weeks in 0..=most_weeks {
+    finishes_late(voyage, planned, index, weeks, catching_up(voyage, planned, index, weeks))
+  }
 }
 
 // Returns the last day to leave before the passage would meet its next forbidden season, or none if
@@ -58,14 +111,23 @@ pub fn slips(voyage: Voyage, departures: [Int]) -> List<Slip> {
     every index, slip in result { can_slip(voyage, departures, index, slip.weeks) }
   }
 
+  // We can finish after any delay up to the slip.
+  claim if is_legal(voyage, departures) {
+    every index, slip in result { can_catch_up(voyage, departures, index, slip.weeks) }
+  }
+
   var last_first = List<Slip>()
   var onward: Slip? = none  // How late the later passages' seasons allow this one to arrive.
   for index, passage in reverse voyage.passages {
     invariant last_first.size == departures.size - index
     invariant if is_legal(voyage, departures) {
       every back, slip in last_first {
-        can_slip(voyage, departures, departures.size - 1 - back, slip.weeks)
+        is_safe_slip(voyage, departures, departures.size - 1 - back, slip)
       }
+    }
+
+    invariant if is_legal(voyage, departures) {
+      is_allowance(voyage, departures, index, spare_weeks(voyage, departures, index), onward)
     }
 
     departure = departures[index]

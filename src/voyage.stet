@@ -23,10 +23,18 @@ pub data Passage {
 pub data Voyage { title: Text, start: time.Date, passages: List<Passage> }
   where fits_calendar(start, passages)
 
+pub spec fn longest_time(passages: [Passage]) -> Int {
+  passages.sum(passage => 7 * passage.stay.max_weeks + passage.days)
+}
+
 // Reports whether even the slowest itinerary ends before the calendar does.
 pub fn fits_calendar(start: time.Date, passages: [Passage]) -> Bool {
+  claim result == (time.epoch_day(start) + longest_time(passages) <= last_day)
+
   var day: Int = start.day_number()
-  for passage in passages {
+  for index, passage in passages {
+    invariant day == time.epoch_day(start) + longest_time(passages[..index]) and day <= last_day
+
     day += 7 * passage.stay.max_weeks + passage.days
     if day > last_day { return false }
   }
@@ -102,6 +110,17 @@ pub spec fn is_legal(voyage: Voyage, departures: [Int]) -> Bool {
     is_safe(passage, departure)
       and is_allowed_stay(passage.stay, departure - arrival_before(voyage, departures, index))
   }
+}
+
+// Every legal itinerary is over before the calendar is.
+pub proof fn ends_in_calendar(voyage: Voyage, departures: [Int], count: Int) {
+  require is_legal(voyage, departures), 0 <= count <= departures.size
+  claim arrival_before(voyage, departures, count) + longest_time(voyage.passages[count..])
+    <= last_day
+  claim arrival_before(voyage, departures, count) <= last_day
+  decreases count
+
+  if count > 0 { ends_in_calendar(voyage, departures, count - 1) }
 }
 
 pub spec fn total_score(voyage: Voyage, departures: [Int]) -> Int {
