@@ -75,12 +75,36 @@ pub spec fn can_catch_up(voyage: Voyage, planned: [Int], index: Int, most_weeks:
   }
 }
 
+// However the later stays are chosen, there's no finishing after a longer delay than this.
+pub spec fn is_longest(voyage: Voyage, planned: [Int], index: Int, most_weeks: Int) -> Bool {
+  every weeks: Int {
+    every actual: List<Int> {
+      if finishes_late(voyage, planned, index, weeks, actual) { weeks <= most_weeks }
+    }
+  }
+}
+
+// Catching up from one week more than the slip, the first passage to miss its season is the one
+// that's blamed. The stay is only blamed if none does, and the stay would be too long.
+pub spec fn blames_rightly(voyage: Voyage, planned: [Int], index: Int, slip: Slip) -> Bool {
+  if not 0 <= index < planned.size <= voyage.passages.size { return false }
+  late = catching_up(voyage, planned, index, slip.weeks + 1)
+  first_missed = range_list(0, planned.size)
+    .find_where(at => not is_same_season(voyage.passages[at], planned[at], late[at]))
+  match slip.limit {
+    :season_of(blamed) => first_missed == blamed
+    :longest_stay => first_missed is none
+      and late[index] - arrival_before(voyage, planned, index)
+        > 7 * voyage.passages[index].stay.max_weeks
+  }
+}
+
 // Returns the last day to leave before the passage would meet its next forbidden season, or none if
 // it never does. It goes by days, since a short season could fall between two weekly departures.
 pub fn last_departure(passage: Passage, departure: Int) -> Int? {
   claim if result is some(last) {
     is_open(passage, departure, last + passage.days)
-      and last + passage.days + 1 >= departure
+      and departure <= last + passage.days + 1 <= last_day
       and is_forbidden(passage, last + passage.days + 1)
   } else {
     is_open(passage, departure, last_day)
@@ -111,9 +135,17 @@ pub fn slips(voyage: Voyage, departures: [Int]) -> List<Slip> {
     every index, slip in result { can_slip(voyage, departures, index, slip.weeks) }
   }
 
-  // We can finish after any delay up to the slip.
+  // We can finish after any delay up to the slip, and after no longer one.
   claim if is_legal(voyage, departures) {
     every index, slip in result { can_catch_up(voyage, departures, index, slip.weeks) }
+  }
+
+  claim if is_legal(voyage, departures) {
+    every index, slip in result { is_longest(voyage, departures, index, slip.weeks) }
+  }
+
+  claim if is_legal(voyage, departures) {
+    every index, slip in result { blames_rightly(voyage, departures, index, slip) }
   }
 
   var last_first = List<Slip>()
@@ -123,6 +155,7 @@ pub fn slips(voyage: Voyage, departures: [Int]) -> List<Slip> {
     invariant if is_legal(voyage, departures) {
       every back, slip in last_first {
         is_safe_slip(voyage, departures, departures.size - 1 - back, slip)
+          and is_tight_slip(voyage, departures, departures.size - 1 - back, slip)
       }
     }
 
