@@ -99,6 +99,14 @@ pub fn Model.is_open(self, index: Int, first: Int, last: Int) -> Bool {
   is_clear(@forbidden[index], first, last)
 }
 
+// Returns the names of the passage's seasons that have a day from `first` to `last`, once each.
+pub fn Model.season_names(self, index: Int, first: Int, last: Int) -> List<Text> {
+  met = @voyage.passages[index].forbidden.filter(
+    season => not is_clear(days_of(season), first, last)
+  )
+  Set.of(met.map(season => season.name)).keys().filter(name => not name.is_empty())
+}
+
 // Returns every legal list of departures for the first `count` passages, earliest first.
 pub fn Model.itineraries(self, count: Int) -> List<List<Int>> {
   if count == 0 { return [[]] }
