@@ -1,8 +1,7 @@
-import random
 import ../helpers { between, day, passage, voyage_from }
-import ../model { random_voyage }
 import ../planner
 import ../voyage { Passage }
+import ./reader { Chart }
 
 fn chart_of(trip: Voyage) -> Text { svg(trip, planner.best_itinerary(trip)) }
 
@@ -18,42 +17,9 @@ test "a name can't add markup, or characters that XML forbids" {
     .contains("&lt;b&gt;Trinidad &amp; Tobago\u{fffd}")
 }
 
-// Returns an attribute of each element of this class, as a number.
-fn numbers(chart: Str, class: Str, attribute: Str) -> List<F64> {
-  chart.split_text("class='{class}'").list()[1..].map(element => {
-    value = element.cut_text(" {attribute}='").1 else panic("the attribute is missing")
-    value.cut('\'').0.to_float() else panic("the attribute isn't a number")
-  })
-}
+fn slip_ends(chart: Str) -> List<Int> { Chart(chart).lines("slip").map(bar => bar[1].day) }
 
-// Reads a position back as a day, as a person would: by the month's cell that it falls in.
-fn day_at(chart: Str, trip: Voyage, x: F64) -> Int {
-  lefts = numbers(chart, "cell", "x")
-  cell = lefts[..lefts.size / trip.passages.size].find_last_where(left => left <= x)
-    else panic("it's left of the months")
-  month = trip.start.year_month().plus_months(cell) else panic("it's past the calendar")
-  share = (x - lefts[cell]) / numbers(chart, "cell", "width")[cell]
-  days_in = (share * F64(month.last_day().day)).floor().to_int() else panic("the cell has no width")
-  month.first_day().day_number() + days_in
-}
-
-test "the thread leaves and arrives on the planned days" (seed: u64) {
-  var rng = random.new(seed)
-  trip = random_voyage(edit rng)
-  planned = planner.best_itinerary(trip).departures
-  chart = chart_of(trip)
-  expect numbers(chart, "departure", "cx").map(x => day_at(chart, trip, x)) == planned
-
-  path = (chart.cut_text("class='route' d='").1 else panic("there's no route")).cut('\'').0
-  days_of = ["H", "L"].map(command => {
-    path.words()
-      .filter_map(word => word.strip_prefix(command)?.to_float())
-      .map(x => day_at(chart, trip, x))
-  })
-
-  expect days_of[0] == planned
-  expect days_of[1] == List.filled_by(planned.size, row => planned[row] + trip.passages[row].days)
-}
+fn dotted_days(chart: Str, class: Str) -> List<Int> { Chart(chart).dots(class).map(dot => dot.day) }
 
 test "the words give the dates, stays and scores" {
   spring = passage(0, 20, days: 10, scores: [1, 1, 9, 1, 1, 1, 1, 1, 1, 1, 1, 1])
@@ -73,10 +39,8 @@ test "a slip is drawn to its latest departure, and says what stops it" {
   closing = passage(1, 9, days: 7, forbidden: [between("03-01", "06-30")])
   trip = voyage_from("2027-01-01", [passage(0, 40, days: 7), closing, passage(2, 2, days: 7)])
   chart = chart_of(trip)
-  expect numbers(chart, "slip", "x2").map(x => day_at(chart, trip, x))
-    == [day("2027-02-05"), day("2027-02-19")]
-  expect numbers(chart, "last-departure", "cx").map(x => day_at(chart, trip, x))
-    == [day("2027-02-21")]
+  expect slip_ends(chart) == [day("2027-02-05"), day("2027-02-19")]
+  expect dotted_days(chart, "last-departure") == [day("2027-02-21")]
   expect chart.contains(
     each(
       ">Can slip 5 weeks, to 5 Feb 2027 (season of passage 2)<",
@@ -91,7 +55,7 @@ test "a slip is drawn to its latest departure, and says what stops it" {
 test "the months reach as far as the longest slip" {
   trip = voyage_from("2027-01-01", [passage(0, 100, days: 7), passage(0, 0, days: 7)])
   chart = chart_of(trip)
-  expect numbers(chart, "slip", "x2").map(x => day_at(chart, trip, x)) == [day("2027-01-01") + 700]
+  expect slip_ends(chart) == [day("2027-01-01") + 700]
 }
 
 test "the chart names the first passage that can't be reached, and shows what was tried" {
@@ -104,9 +68,8 @@ test "the chart names the first passage that can't be reached, and shows what wa
   chart = chart_of(trip)
   expect chart.contains(">No itinerary: passage 2, Fiji to Opua, can’t be reached.<")
   expect chart.contains(">Ready from 15 Jan 2027 to 29 Jan 2027<")
-  expect numbers(chart, "refused", "cx").map(x => day_at(chart, trip, x))
-    == [day("2027-01-15"), day("2027-01-22"), day("2027-01-29")]
-  expect numbers(chart, "blocked", "y") == [F64(band_top(1))]
+  expect dotted_days(chart, "refused") == [day("2027-01-15"), day("2027-01-22"), day("2027-01-29")]
+  expect Chart(chart).all("blocked").map(outline => outline.number("y")) == [F64(band_top(1))]
   expect not chart.contains("Can slip")
 }
 

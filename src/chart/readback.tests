@@ -3,9 +3,10 @@ import random
 import time
 import ../model { Model, long_voyage, random_voyage }
 import ../planner { Itinerary }
+import ../slip { Slip }
 import ../voyage { Voyage }
 import ./page
-import ./reader { Chart }
+import ./reader { Chart, Spot }
 
 data Charted { voyage: Voyage, itinerary: Itinerary, model: Model, chart: Chart }
 
@@ -19,12 +20,22 @@ fn charted(seed: u64) -> Charted {
 
 fn Charted.is_complete(self) -> Bool { @itinerary.departures.size == @voyage.passages.size }
 
+fn Charted.slips(self) -> List<Slip> {
+  if @is_complete() { @model.slips(@itinerary.departures) } else { [] }
+}
+
+// Returns where a sailing on this day begins and ends.
+fn Charted.crossing(self, row: Int, departure: Int) -> (Spot, Spot) {
+  arrival = departure + @voyage.passages[row].days
+  (Spot { day: departure, level: :top(row) }, Spot { day: arrival, level: :bottom(row) })
+}
+
 // Returns the day of the latest arrival, after any slip or refused departure.
 fn Charted.last_arrival(self) -> Int {
   planned = @itinerary.departures
   if @itinerary.refused.max() is some(day) { return day + @voyage.passages[planned.size].days }
   var last = planned[0]
-  for row, slip in @model.slips(planned) {
+  for row, slip in @slips() {
     last = max(last, planned[row] + 7 * slip.weeks + @voyage.passages[row].days)
   }
 
@@ -74,8 +85,6 @@ test "the legend's numbers are on their own shades" {
 
 test "each row is hatched on just its own passage's forbidden days" (seed: u64) {
   Charted { voyage, model, chart, .. } = charted(seed)
-  first = chart.months[0].first_day().day_number()
-  last = chart.months[chart.months.size - 1].last_day().day_number()
   var hatched = List.filled(voyage.passages.size, List<Int>())
   for hatching in chart.all("forbidden") {
     row = chart.row_of(hatching)
@@ -87,9 +96,78 @@ test "each row is hatched on just its own passage's forbidden days" (seed: u64) 
       == if names.is_empty() { ["forbidden"] } else { names.sorted() }
   }
 
+  shown = List.filled_by(chart.last_day() + 1 - chart.first_day(), at => chart.first_day() + at)
   for row, days in hatched {
-    expect days == List
-      .filled_by(last + 1 - first, at => first + at)
-      .filter(day => not model.is_open(row, day, day))
+    expect days == shown.filter(day => not model.is_open(row, day, day))
+  }
+}
+
+test "the thread crosses each passage's own band, on the planned days" (seed: u64) {
+  drawn = charted(seed)
+  var route: List<Spot> = [Spot { day: drawn.voyage.start.day_number(), level: :above(0) }]
+  var departures = List<Spot>()
+  for row, day in drawn.itinerary.departures {
+    (leaves, arrives) = drawn.crossing(row, day)
+    route += [
+      Spot { day, level: :above(row) },
+      leaves,
+      arrives,
+      Spot { ..arrives, level: :above(row + 1) },
+    ]
+    departures.push(leaves)
+  }
+
+  expect drawn.chart.lines("route") == [route] and drawn.chart.lines("route-edge") == [route]
+  expect drawn.chart.dots("departure") == departures
+  expect drawn.chart.dots("terminus") == [route[0], route[route.size - 1]]
+}
+
+test "each amber area runs from the planned sailing to the latest one" (seed: u64) {
+  drawn = charted(seed)
+  planned = drawn.itinerary.departures
+  var areas = List<List<Spot>>(), bars = List<List<Spot>>()
+  for row, slip in drawn.slips() {
+    if slip.weeks == 0 { continue }
+    (leaves, arrives) = drawn.crossing(row, planned[row])
+    (leaves_late, arrives_late) = drawn.crossing(row, planned[row] + 7 * slip.weeks)
+    areas.push([leaves, leaves_late, arrives_late, arrives])
+    bars.push([leaves, leaves_late])
+  }
+
+  expect drawn.chart.lines("slip-area") == areas
+  expect drawn.chart.lines("slip") == bars
+}
+
+test "each dotted line ends on the season's last sailing, if that's on the page" (seed: u64) {
+  drawn = charted(seed)
+  var lines = List<List<Spot>>()
+  for row, day in drawn.itinerary.departures {
+    (leaves, arrives) = drawn.crossing(row, drawn.model.last_departure(row, day) else continue)
+    if arrives.day <= drawn.chart.last_day() {
+      lines.push([Spot { day, level: :top(row) }, leaves, arrives])
+    }
+  }
+
+  expect drawn.chart.lines("last-chance") == lines
+  expect drawn.chart.dots("last-departure") == lines.map(line => line[1])
+}
+
+test "only the passage that can't be reached is outlined, and only later ones fade" (seed: u64) {
+  drawn = charted(seed)
+  chart = drawn.chart
+  blocked = drawn.itinerary.departures.size
+  expect chart.all("blocked").map(outline => (chart.row_of(outline), chart.days_under(outline)))
+    == if drawn.is_complete() { [] } else { [(blocked, (chart.first_day(), chart.last_day()))] }
+
+  tries = drawn.itinerary.refused.map(day => drawn.crossing(blocked, day))
+  expect chart.lines("refused-route").map(line => (line[0], line[line.size - 1])) == tries
+  expect chart.dots("refused") == tries.map(((leaves, _)) => leaves)
+
+  for row, band in chart.bands {
+    is_faded = chart.all("veil").any(veil => {
+      veil.number("y") < band.to and band.from < veil.number("y") + veil.number("height")
+    })
+
+    expect is_faded == (row > blocked)
   }
 }

@@ -10,6 +10,8 @@ pub const month_names: [Str; 12] = [
 // Positions are rounded to a tenth of a pixel, and a day is at least one pixel wide.
 const rounding = 0.2
 
+const commands = ascii_set("MLHV")
+
 // `text` includes that of the elements inside, such as a tooltip.
 pub data Element { tag: Text, attributes: Map<Text, Text>, text: Text }
 
@@ -48,6 +50,8 @@ fn parse(svg: Str) -> List<Element> {
 // A stay in port is drawn `above` its passage's band.
 pub type Level = above(Int) | top(Int) | inside(Int) | bottom(Int)
 
+pub data Spot { day: Int, level: Level }
+
 pub data Span { from: F64, to: F64 }
 
 fn Element.span(self, start: Str, size: Str) -> Span {
@@ -76,6 +80,9 @@ pub fn Chart.new(svg: Str) -> Chart {
 pub fn Chart.all(self, class: Str) -> List<Element> {
   @elements.filter(element => element.attribute("class") == class)
 }
+
+pub fn Chart.first_day(self) -> Int { @months[0].first_day().day_number() }
+pub fn Chart.last_day(self) -> Int { @months[@months.size - 1].last_day().day_number() }
 
 pub fn Chart.level(self, y: F64) -> Level {
   row = @bands.find_where(band => y <= band.to) else return :above(@bands.size)
@@ -122,6 +129,35 @@ pub fn Chart.day_starting(self, x: F64, days_before: F64 = 0.0) -> Int {
 pub fn Chart.days_under(self, rectangle: Element) -> (Int, Int) {
   across = rectangle.span("x", "width")
   (@day_starting(across.from), @day_starting(across.to) - 1)
+}
+
+// A mark for a day is in the middle of that day.
+pub fn Chart.spot(self, x: F64, y: F64) -> Spot {
+  Spot { day: @day_starting(x, days_before: 0.5), level: @level(y) }
+}
+
+pub fn Chart.dots(self, class: Str) -> List<Spot> {
+  @all(class).map(dot => @spot(dot.number("cx"), dot.number("cy")))
+}
+
+// Returns the ends and corners of each line or path of this class.
+pub fn Chart.lines(self, class: Str) -> List<List<Spot>> {
+  @all(class).map(line => line.corners().map(((x, y)) => @spot(x, y)))
+}
+
+fn Element.corners(self) -> List<(F64, F64)> {
+  if @tag == "line" {
+    return [(@number("x1"), @number("y1")), (@number("x2"), @number("y2"))]
+  }
+
+  var corners = List<(F64, F64)>(), x = 0.0, y = 0.0
+  for word in @attribute("d").trim_suffix("Z").words() {
+    number = word.trim_chars(commands).to_float() else panic("a path has an unknown command")
+    if word[0] is 'M' | 'L' | 'H' { x = number } else { y = number }
+    if word[0] is not 'M' | 'L' { corners.push((x, y)) }
+  }
+
+  corners
 }
 
 // Returns the legend's shades, from left to right.
