@@ -129,15 +129,19 @@ pub fn Model.itineraries(self, count: Int) -> List<List<Int>> {
   longer
 }
 
-pub fn Model.total(self, departures: [Int]) -> Int {
-  var total = 0
-  for index, departure in departures {
-    passage = @voyage.passages[index]
-    for day in 0..passage.days {
-      total += passage.scores[time.Date.from_day_number(departure + day).month - 1]
-    }
+pub fn Model.score(self, index: Int, departure: Int) -> Int {
+  passage = @voyage.passages[index]
+  var score = 0
+  for day in 0..passage.days {
+    score += passage.scores[time.Date.from_day_number(departure + day).month - 1]
   }
 
+  score
+}
+
+pub fn Model.total(self, departures: [Int]) -> Int {
+  var total = 0
+  for index, departure in departures { total += @score(index, departure) }
   total
 }
 

@@ -4,9 +4,9 @@ import time
 import ../model { Model, long_voyage, random_voyage }
 import ../planner { Itinerary }
 import ../slip { Slip }
-import ../voyage { Voyage }
+import ../voyage { Passage, Voyage }
 import ./page
-import ./reader { Chart, Spot }
+import ./reader { Chart, Spot, month_names }
 
 data Charted { voyage: Voyage, itinerary: Itinerary, model: Model, chart: Chart }
 
@@ -169,5 +169,94 @@ test "only the passage that can't be reached is outlined, and only later ones fa
     })
 
     expect is_faded == (row > blocked)
+  }
+}
+
+fn written(day: Int) -> Text {
+  date = time.Date.from_day_number(day)
+  "{date.day} {month_names[date.month - 1]} {date.year}"
+}
+
+fn counted(count: Int, unit: Str) -> Text { count.with_noun(unit, "{unit}s") }
+
+fn per_day(score: Int, days: Int) -> Text { (F64(score) / F64(days)).to_fixed(1) }
+
+fn slip_words(slip: Slip, departure: Int, row: Int) -> Text {
+  reason = if slip.limit is :season_of(blamed) {
+    if blamed == row { "season closes" } else { "season of passage {blamed + 1}" }
+  } else {
+    "stay limit"
+  }
+
+  if slip.weeks == 0 { return "Can’t slip a week ({reason})" }
+  "Can slip {counted(slip.weeks, "week")}, to {written(departure + 7 * slip.weeks)} ({reason})"
+}
+
+test "the words beside a planned passage give its dates, its slip and what ends that" (seed: u64) {
+  drawn = charted(seed)
+  slips = drawn.slips()
+  for row, day in drawn.itinerary.departures {
+    Passage { name, days, .. } = drawn.voyage.passages[row]
+    score = per_day(drawn.model.score(row, day), days)
+    var words: List<Text> = [
+      "{row + 1}. {name}",
+      "{written(day)} to {written(day + days)} · {counted(days, "day")} · score {score}",
+    ]
+    if drawn.is_complete() { words.push(slip_words(slips[row], day, row)) }
+    words.push(match drawn.model.last_departure(row, day) {
+      some(last) => "Last departure this season: {written(last)}"
+      none => "No forbidden season ahead"
+    })
+
+    expect drawn.chart.words_beside(row) == words
+  }
+}
+
+test "each stay is given in weeks, where it ends" (seed: u64) {
+  Charted { voyage, itinerary, chart, .. } = charted(seed)
+  captions = chart.all("stay")
+  expect captions.size == itinerary.departures.size
+  var arrival: Int = voyage.start.day_number()
+  for row, day in itinerary.departures {
+    expect captions[row].text == "{counted((day - arrival) / 7, "week")} in port"
+    expect chart.level(captions[row].number("y")) == :above(row)
+    expect 0.0 < captions[row].number("x") - chart.all("departure")[row].number("cx") < 10.0
+    arrival = day + voyage.passages[row].days
+  }
+}
+
+test "the words sum up the voyage, or name the first passage that can't be reached" (seed: u64) {
+  drawn = charted(seed)
+  Charted { voyage, model, chart, .. } = drawn
+  planned = drawn.itinerary.departures
+  summaries = (chart.all("summary") + chart.all("summary trouble")).map(summary => summary.text)
+  if drawn.is_complete() {
+    last = planned.size - 1
+    dates = "{written(planned[0])} to {written(planned[last] + voyage.passages[last].days)}"
+    days = voyage.passages.sum(passage => passage.days)
+    total = model.total(planned)
+    score = "total score {total.with_commas()}, or {per_day(total, days)} a day"
+    expect summaries == ["{dates} · {counted(days, "day")} at sea · {score}"]
+    return
+  }
+
+  var blocked = 0
+  while not model.itineraries(blocked + 1).is_empty() { blocked += 1 }
+  name = voyage.passages[blocked].name
+  expect summaries == ["No itinerary: passage {blocked + 1}, {name}, can’t be reached."]
+
+  ready = drawn.itinerary.refused.sorted().map(day => written(day))
+  expect chart.words_beside(blocked) == [
+    "{blocked + 1}. {name}",
+    "Can’t be reached",
+    if ready.size == 1 {
+      "Ready only on {ready[0]}"
+    } else {
+      "Ready from {ready[0]} to {ready[ready.size - 1]}"
+    },
+    "Every departure meets a forbidden season",
+  ]
+  for row in blocked + 1..voyage.passages.size {
+    expect chart.words_beside(row) == ["{row + 1}. {voyage.passages[row].name}"]
   }
 }

@@ -10,6 +10,7 @@ pub const month_names: [Str; 12] = [
 // Positions are rounded to a tenth of a pixel, and a day is at least one pixel wide.
 const rounding = 0.2
 
+const line_height = 12.0
 const commands = ascii_set("MLHV")
 
 // `text` includes that of the elements inside, such as a tooltip.
@@ -158,6 +159,18 @@ fn Element.corners(self) -> List<(F64, F64)> {
   }
 
   corners
+}
+
+// Returns the lines of text that are left of the months, and level with this row.
+pub fn Chart.words_beside(self, row: Int) -> List<Text> {
+  band = @bands[row]
+  @elements
+    .filter(element => {
+      element.tag == "text"
+        and element.number("x") < @columns[0].from
+        and band.from <= element.number("y") <= band.to + line_height
+    })
+    .map(element => element.text)
 }
 
 // Returns the legend's shades, from left to right.
