@@ -52,6 +52,18 @@ test "a slip is drawn to its latest departure, and says what stops it" {
   )
 }
 
+test "the words name the passage whose season closes, however far on that is" {
+  open = passage(0, 40, days: 7)
+  closing = passage(0, 40, days: 7, forbidden: [between("03-01", "06-30")])
+  chart = Chart(chart_of(voyage_from("2027-01-01", [open, open, open, closing])))
+  expect List.filled_by(4, row => chart.words_beside(row)[2]) == [
+    "Can slip 4 weeks, to 29 Jan 2027 (season of passage 4)",
+    "Can slip 4 weeks, to 5 Feb 2027 (season of passage 4)",
+    "Can slip 4 weeks, to 12 Feb 2027 (season of passage 4)",
+    "Can slip 4 weeks, to 19 Feb 2027 (season closes)",
+  ]
+}
+
 test "the months reach as far as the longest slip" {
   trip = voyage_from("2027-01-01", [passage(0, 100, days: 7), passage(0, 0, days: 7)])
   chart = chart_of(trip)

@@ -10,12 +10,21 @@ import ./reader { Chart, Spot, month_names }
 
 data Charted { voyage: Voyage, itinerary: Itinerary, model: Model, chart: Chart }
 
-// The short voyages are often ones that can't be finished.
+fn Charted.new(voyage: Voyage, itinerary: Itinerary) -> Charted {
+  Charted { voyage, itinerary, model: Model(voyage), chart: Chart(page.svg(voyage, itinerary)) }
+}
+
+// A short voyage often can't be finished. A long one keeps the itinerary that it was drawn with,
+// since a distant passage's season seldom ends a slip in the best one.
 fn charted(seed: u64) -> Charted {
   var rng = random.new(seed)
-  voyage = if rng.below(4) == 0 { long_voyage(edit rng).0 } else { random_voyage(edit rng) }
-  itinerary = planner.best_itinerary(voyage)
-  Charted { voyage, itinerary, model: Model(voyage), chart: Chart(page.svg(voyage, itinerary)) }
+  if rng.below(3) == 0 {
+    (long, departures) = long_voyage(edit rng)
+    return Charted(long, Itinerary { departures, total: Model(long).total(departures) })
+  }
+
+  short = random_voyage(edit rng)
+  Charted(short, planner.best_itinerary(short))
 }
 
 fn Charted.is_complete(self) -> Bool { @itinerary.departures.size == @voyage.passages.size }
