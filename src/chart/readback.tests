@@ -61,6 +61,14 @@ test "the headings run from the start to two months past the last arrival" (seed
   expect chart.headings(:above(chart.bands.size)) == chart.months
 }
 
+test "a line marks each new year" (seed: u64) {
+  chart = charted(seed).chart
+  expect chart.all("new-year").map(line => chart.day_starting(line.corners()[0].0))
+    == chart.months
+      .filter(month => month.month == 1)
+      .map(month => Int(month.first_day().day_number()))
+}
+
 test "each row has its own passage's shade and score under each month" (seed: u64) {
   Charted { voyage, chart, .. } = charted(seed)
   shades = chart.scale().map(swatch => swatch.attribute("fill"))
@@ -92,6 +100,36 @@ test "the legend's numbers are on their own shades" {
   }) == [("0", some(0)), ("5", some(5)), ("10", some(10))]
 }
 
+test "a better score has a darker shade" {
+  lightness = charted(0).chart.scale().map(swatch => {
+    rgb = swatch.attribute("fill").trim_prefix("#").parse_digits(16) else panic("it isn't a color")
+    3 * (rgb >> 16) + 6 * ((rgb >> 8) & 255) + (rgb & 255)
+  })
+
+  for score in 1..=10 { expect lightness[score] < lightness[score - 1] }
+}
+
+test "the legend puts each caption beside its own mark" {
+  var keys = Set<(Text, Text)>()
+  for seed in 0..20 {
+    var mark = ""
+    for element in charted(u64(seed)).chart.elements {
+      class = element.attribute("class")
+      if class.ends_with(" key") { mark = class.trim_suffix(" key") }
+      if element.tag == "text" and class.is_empty() { keys.add((mark, element.text)) }
+    }
+  }
+
+  expect keys.keys().sorted() == [
+    ("departure", "itinerary"),
+    ("forbidden", "forbidden season"),
+    ("last-departure", "last departure this season"),
+    ("refused", "departure that meets a forbidden season"),
+    ("score", "weather score"),
+    ("slip", "room to slip"),
+  ]
+}
+
 test "each row is hatched on just its own passage's forbidden days" (seed: u64) {
   Charted { voyage, model, chart, .. } = charted(seed)
   var hatched = List.filled(voyage.passages.size, List<Int>())
@@ -108,6 +146,17 @@ test "each row is hatched on just its own passage's forbidden days" (seed: u64) 
   shown = List.filled_by(chart.last_day() + 1 - chart.first_day(), at => chart.first_day() + at)
   for row, days in hatched {
     expect days == shown.filter(day => not model.is_open(row, day, day))
+  }
+}
+
+test "a season's name is written on its own hatching" (seed: u64) {
+  chart = charted(seed).chart
+  for caption in chart.all("season halo") {
+    expect chart.all("forbidden").any(hatching => {
+      hatching.text == caption.text
+        and chart.level(caption.number("y")) == :inside(chart.row_of(hatching))
+        and 0.0 < caption.number("x") - hatching.number("x") < hatching.number("width")
+    })
   }
 }
 
@@ -179,6 +228,58 @@ test "only the passage that can't be reached is outlined, and only later ones fa
 
     expect is_faded == (row > blocked)
   }
+}
+
+// The cells are opaque, and the amber area nearly so.
+test "no mark is painted over, or lies off the page" (seed: u64) {
+  chart = charted(seed).chart
+  classes = chart.elements.map(element => element.attribute("class"))
+  for (under, over) in [
+    ("paper", "cell"),
+    ("cell", "score"),
+    ("slip-area", "score"),
+    ("cell", "route-edge"),
+    ("slip-area", "route-edge"),
+    ("route-edge", "route"),
+  ] {
+    if classes.find_last_where(class => class == under) is some(last) {
+      expect classes.find(over) is some(first) and last < first
+    }
+  }
+
+  var painted = Set<Int>()
+  for element in reverse chart.elements {
+    match element.attribute("class") {
+      "cell" => painted.add(chart.row_of(element))
+      "forbidden" | "blocked" => expect not painted.has(chart.row_of(element))
+      "slip-area" | "last-chance" | "refused-route" =>
+        expect chart.level(element.corners()[0].1) is :top(row) and not painted.has(row)
+      else => {}
+    }
+  }
+
+  picture = chart.elements[0]
+  expect picture.attribute("viewBox")
+    == "0 0 {picture.attribute("width")} {picture.attribute("height")}"
+  expect chart.columns[chart.columns.size - 1].to < picture.number("width")
+  expect chart.elements.all(
+    element => element.tag != "text" or 0.0 < element.number("y") < picture.number("height")
+  )
+}
+
+// A mark with no style would be drawn in solid black, or not at all.
+test "every mark has a style" (seed: u64) {
+  chart = charted(seed).chart
+  style = chart.elements.first_where(element => element.tag == "style")?.text else ""
+  styled = Set.of(style.replace(",", " ").words().map(word => copy word))
+  for element in chart.elements {
+    for class in element.attribute("class").words() {
+      expect styled.has(".{class}") or class is "key" | "detail"
+    }
+  }
+
+  pattern = chart.elements.first_where(element => element.tag == "pattern")?.attribute("id") else ""
+  expect style.contains(".forbidden \{ fill: url(#{pattern}) }")
 }
 
 fn written(day: Int) -> Text {

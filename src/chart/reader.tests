@@ -146,13 +146,13 @@ pub fn Chart.lines(self, class: Str) -> List<List<Spot>> {
   @all(class).map(line => line.corners().map(((x, y)) => @spot(x, y)))
 }
 
-fn Element.corners(self) -> List<(F64, F64)> {
+pub fn Element.corners(self) -> List<(F64, F64)> {
   if @tag == "line" {
     return [(@number("x1"), @number("y1")), (@number("x2"), @number("y2"))]
   }
 
   var corners = List<(F64, F64)>(), x = 0.0, y = 0.0
-  for word in @attribute("d").trim_suffix("Z").words() {
+  for word in @attribute("d").trim_suffix("Z").replace("V", " V").words() {
     number = word.trim_chars(commands).to_float() else panic("a path has an unknown command")
     if word[0] is 'M' | 'L' | 'H' { x = number } else { y = number }
     if word[0] is not 'M' | 'L' { corners.push((x, y)) }
