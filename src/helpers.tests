@@ -30,3 +30,20 @@ pub fn passage(
 pub fn voyage_from(start: Str, passages: [Passage]) -> Voyage {
   Voyage { title: "Test", start: date(start), passages }
 }
+
+pub fn file_text(trip: Voyage) -> Text {
+  var text = "title {trip.title}\nstart {trip.start}\n"
+  for leg in trip.passages {
+    text += "passage {leg.name}\nsail {leg.days} days\n"
+    for season in leg.forbidden {
+      ends = [season.first, season.last].map(end => "{time.month_names[end.month - 1]} {end.day}")
+      name = if season.name.is_empty() { "" } else { ": {season.name}" }
+      text += "avoid {ends.join(" to ")}{name}\n"
+    }
+
+    text += "stay {leg.stay.min_weeks} to {leg.stay.max_weeks} weeks\n"
+    text += "scores {leg.scores.map(score => "{score}").join(" ")}\n"
+  }
+
+  text
+}

@@ -1,6 +1,9 @@
 // These tests run the real main on a simulated machine.
+import random
 import tasks
 import server/scenarios { CommandResult, read_file, run_command, start_command, write_file }
+import ./helpers { file_text }
+import ./model { long_voyage, random_voyage }
 
 const plan = """
   title Out and back  # and home for supper
@@ -34,6 +37,24 @@ test "the chart is the same whether it's printed or saved" with scenarios {
   })
 }
 
+test "the command charts the best itinerary of the voyage that it's given" (seed: u64)
+    with scenarios {
+  var rng = random.new(seed)
+  drawn = if rng.below(4) == 0 { long_voyage(edit rng).0 } else { random_voyage(edit rng) }
+  best = planner.best_itinerary(drawn)
+  stuck_at = best.departures.size + 1
+  ending = if stuck_at <= drawn.passages.size {
+    refusal(1, "no itinerary: passage {stuck_at}, Leg {stuck_at}, can't be reached")
+  } else {
+    CommandResult {}
+  }
+
+  with_tool(() => {
+    expect run_command("", input: file_text(drawn))
+      == CommandResult { ..ending, stdout: page.svg(drawn, best) }
+  })
+}
+
 test "with no itinerary, there's still a chart" with scenarios {
   with_tool(() => {
     expect run_command("-o chart.svg", input: plan.replace("Nov 15 to Feb", "Nov to Sep"))
@@ -48,6 +69,7 @@ test "a mistake leaves the last chart and the voyage alone" with scenarios {
     expect run_command("-o chart.svg", input: plan.replace("5 days", "5"))
       == refusal(2, "line 9: `sail` needs at least one whole day, such as 10 days")
     expect run_command("-o chart.svg", input: "") == refusal(2, "there's no `start` line")
+    expect run_command("plan --oot chart.svg").exit_code == 2
     expect run_command("plan -o ./plan") == refusal(2, "the chart would overwrite the voyage")
     expect read_file("chart.svg") == "old" and read_file("plan") == plan
   })

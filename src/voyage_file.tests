@@ -1,6 +1,6 @@
 import random
-import ./helpers { between, date, passage }
-import ./model { random_voyage }
+import ./helpers { between, date, file_text, passage }
+import ./model { long_voyage, random_voyage }
 
 const sample = """
   # Our plan
@@ -67,18 +67,7 @@ test "a voyage has to end inside the calendar" {
 
 test "a voyage that's written out reads back the same" (seed: u64) {
   var rng = random.new(seed)
-  drawn = random_voyage(edit rng)
-  var text = "title {drawn.title}\nstart {drawn.start}\n"
-  for leg in drawn.passages {
-    text += "passage {leg.name}\nsail {leg.days} days\n"
-    for season in leg.forbidden {
-      ends = [season.first, season.last].map(end => "{time.month_names[end.month - 1]} {end.day}")
-      text += "avoid {ends.join(" to ")}\n"
-    }
-
-    text += "stay {leg.stay.min_weeks} to {leg.stay.max_weeks} weeks\n"
-    text += "scores {leg.scores.map(score => "{score}").join(" ")}\n"
+  for drawn in [random_voyage(edit rng), long_voyage(edit rng).0] {
+    expect read(file_text(drawn)) == drawn
   }
-
-  expect read(text) == drawn
 }
