@@ -59,6 +59,69 @@ test "a missing or misplaced line is a mistake" {
   expect read("start 2027-01-01") fails Mistake { line: none, message: "there are no passages" }
 }
 
+const header: List<Text> = ["title Atlantic circuit", "start 2027-05-03"]
+
+const details: List<Text> = [
+  "stay 0 to 6 weeks",
+  "sail 10 days",
+  "scores 1 2 3 4 5 6 7 8 9 10 0 1",
+  "avoid Nov 15 to Mar",
+  "passage Onward",
+  "stay 3 weeks",
+  "sail 1 day",
+  "avoid June to August 9",
+  "scores 5 5 5 5 5 5 5 5 5 5 5 5",
+]
+
+fn plain_lines() -> List<Text> { header + ["passage Out"] + details }
+
+fn mistake_in(lines: [Text]) -> Mistake? {
+  _ = read(lines.join("\n")) catch e { return e }
+  none
+}
+
+test "no word of a date, a stay, a sailing time, the scores or a season is passed over" {
+  lines = plain_lines()
+  expect mistake_in(lines) is none
+  for index, line in lines {
+    words = line.words().map(word => copy word)
+    if words[0] is "title" | "passage" { continue }
+    for at, word in words {
+      for wrong in ["x", "x{word}", "{word}x", "{word}#", "x {word}", "{word} x", "{word} {word}"] {
+        var spoiled = copy lines
+        spoiled[index] = (words[..at] + [wrong] + words[at + 1..]).join(" ")
+        expect mistake_in(spoiled)?.line == index + 1
+      }
+    }
+  }
+}
+
+test "only `avoid` can be given twice" {
+  for index, line in plain_lines() {
+    keyword = line.cut(' ').0
+    if keyword == "passage" { continue }
+    var doubled = plain_lines()
+    doubled.insert(index, line)
+    expect mistake_in(doubled)
+      == if keyword == "avoid" {
+        none
+      } else {
+        Mistake { line: index + 2, message: "`{keyword}` is given twice" }
+      }
+  }
+}
+
+test "no kind of line is passed over for being in the wrong place" {
+  for line in details[..4] { expect mistake_in([line] + plain_lines())?.line == 1 }
+  for line in header {
+    expect mistake_in(plain_lines() + [line])?.line == plain_lines().size + 1
+  }
+}
+
+test "a voyage with no title gets a plain one" {
+  expect read(plain_lines()[1..].join("\n")).title == "Sailing seasons"
+}
+
 test "a voyage has to end inside the calendar" {
   expect mistake_with("2027-05-03", "9999-11-09") == "no mistake"
   expect mistake_with("2027-05-03", "9999-11-10")
