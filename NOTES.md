@@ -35,5 +35,6 @@
 - The months run from the start to two months past the last thing that's planned, and at least a
   year. A last departure beyond them is given in words alone.
 - A comment is a line that begins with `#`, or what follows a `#` that stands alone.
+- A line ends with LF or CR LF. Any other line break inside one, such as a lone CR, is a mistake.
 - `title` is optional. A voyage whose longest stays would take it past the year 9999 is refused.
 - The chart is never saved over the file that's named as the voyage.

@@ -46,10 +46,24 @@ fn without_comment(text: Str) -> Str {
   text
 }
 
+// An editor may start a new line at one of these, although `lines` doesn't. What looks like the
+// next line would then be lost in a comment or a name.
+fn is_unusual_line_break(c: Char) -> Bool {
+  c is '\r' | '\u{b}' | '\u{c}' | '\u{85}' | '\u{2028}' | '\u{2029}'
+}
+
 fn read_lines(text: Str) -> List<Line> {
   var lines = List<Line>()
   for index, raw in text.trim_prefix("\u{feff}").lines() {
-    content = without_comment(unicode.trim(raw))
+    trimmed = unicode.trim(raw)
+    if trimmed.chars.any(c => is_unusual_line_break(c)) {
+      fail Mistake {
+        line: index + 1,
+        message: "this line has an unusual line break inside it, so retype it",
+      }
+    }
+
+    content = without_comment(trimmed)
     if content.is_empty() { continue }
     (word, rest) = unicode.split_prefix_where(content, c => not c.is_space())
     keyword = Keyword.from_name(word) else {

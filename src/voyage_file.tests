@@ -118,6 +118,15 @@ test "no kind of line is passed over for being in the wrong place" {
   }
 }
 
+test "an unusual line break can't hide a season in a comment or a name" {
+  line_break = each("\r", "\u{b}", "\u{c}", "\u{85}", "\u{2028}", "\u{2029}")
+  before = each("# hurricanes", "avoid Jan to Feb # gales", "avoid Jan to Feb: gales")
+  expect mistake_with("avoid Aug to Aug", "{before}{line_break}avoid Jun to Nov")
+    == "10: this line has an unusual line break inside it, so retype it"
+  expect mistake_with("avoid Aug to Aug", "{line_break}avoid Jun to Nov{line_break}")
+    == "no mistake"
+}
+
 test "a voyage with no title gets a plain one" {
   expect read(plain_lines()[1..].join("\n")).title == "Sailing seasons"
 }
