@@ -11,6 +11,10 @@
 - **Whose season ends a slip?** A late departure can cost a later passage its season, or overrun
   the stay. So the chart gives both the slip that the whole voyage can absorb, and the last day to
   leave in this passage's own season.
+- **May a season's name mention months?** `avoid Jan to Feb: gales, Jun to Nov: hurricanes` is
+  plainly two seasons, and is refused. Without the second colon it can't be told from a remark such
+  as `gales, worst Dec to Jan`, so it's kept as the name, and those months aren't avoided. Refusing
+  every such name would be safer, but would turn away files that are right.
 
 ## Rules that must always hold
 1. We're never at sea in a season that we refused, even one that wraps around the new year.

@@ -34,7 +34,8 @@ be reached. It exits with 2 for a mistake in the input, and with 3 if the chart 
 - `scores` run from January to December, and from 0 (worst) to 10 (best). Each day of sailing earns
   its month's score, and a row shows its average.
 - `avoid` is a forbidden season, with both of its ends. A month with no day counts whole, and the
-  name is optional. A passage can have any number of them. No day from departure to arrival falls in one.
+  name is optional. A passage can have any number of them, each on its own line. No day from
+  departure to arrival falls in one.
 
 ## Reading the chart
 

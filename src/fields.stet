@@ -42,6 +42,16 @@ pub fn forbidden_season(text: Str) -> Season? {
   Season { first, last, name: unicode.trim(name else "") }
 }
 
+// Reports whether a season's name goes on to another named season, as in "gales, Jun to Nov: ice".
+// Months with no colon after them may just be a remark, as in "gales, worst Dec to Jan".
+pub fn has_another_season(name: Str) -> Bool {
+  (before_colon, some(_)) = name.cut_last(':') else return false
+  before_colon.split(':').any(part => {
+    unicode.words(part).split_where(word => word == "to") is [_, .., last]
+      and day_of_year(last, month => end_of_month(month)) is not none
+  })
+}
+
 fn day_of_year(words: [Str], when_no_day: fn(time.Month) -> MonthDay) -> MonthDay? {
   match words {
     [month] => when_no_day(try month_named(month))

@@ -81,6 +81,15 @@ fn read_lines(text: Str) -> List<Line> {
   lines
 }
 
+fn read_season(line: Line) -> Season {
+  season = fields.forbidden_season(line.value) else fail line.malformed()
+  if fields.has_another_season(season.name) {
+    fail line.mistake("has two seasons, and each needs its own line")
+  }
+
+  season
+}
+
 fn read_passage(heading: Line, details: [Line]) -> Passage {
   var stay: Stay? = none, days: SailingDays? = none, scores: [Score; 12]? = none
   var forbidden = List<Season>()
@@ -89,7 +98,7 @@ fn read_passage(heading: Line, details: [Line]) -> Passage {
       :stay => line.set_once(edit stay, fields.stay(line.value))
       :sail => line.set_once(edit days, fields.sailing_days(line.value))
       :scores => line.set_once(edit scores, fields.scores(line.value))
-      :avoid => forbidden.push(fields.forbidden_season(line.value) else fail line.malformed())
+      :avoid => forbidden.push(read_season(line))
       :title | :start => fail line.mistake("has to come before the first passage")
       :passage => panic("the next passage ends this one's lines")
     }

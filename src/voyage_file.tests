@@ -127,6 +127,15 @@ test "an unusual line break can't hide a season in a comment or a name" {
     == "no mistake"
 }
 
+test "a second season isn't taken for part of the first one's name" {
+  second =
+    each(", Jun to Nov: hurricanes", "; june 1 to november 30 : hurricanes", " avoid Jun to Nov:")
+  expect mistake_with("gales", "gales{second}")
+    == "9: `avoid` has two seasons, and each needs its own line"
+  expect mistake_with("gales", each("gales, worst Dec to Jan", "Biscay to Madeira: gales"))
+    == "no mistake"
+}
+
 test "a voyage with no title gets a plain one" {
   expect read(plain_lines()[1..].join("\n")).title == "Sailing seasons"
 }
