@@ -98,6 +98,9 @@ fn departures_to(voyage: Voyage, ports: [Port], last_week: Int) -> List<Int> {
   proved require ports[ports.size - 1].arrivals[last_week] is not none
   claim result.size == ports.size - 1 and is_legal(voyage, result)
   claim total_score(voyage, result) == rank(ports[ports.size - 1].arrivals[last_week])
+  claim is_traced(voyage, ports, result)
+  claim arrival_before(voyage, result, result.size)
+    == ports[ports.size - 1].first_day + 7 * last_week
 
   var departures = List.filled(ports.size - 1, 0), week = last_week
   for index in reverse 0..departures.size {
@@ -111,11 +114,19 @@ fn departures_to(voyage: Voyage, ports: [Port], last_week: Int) -> List<Int> {
 
       is_safe(passage, departures[later])
         and is_allowed_stay(passage.stay, departures[later] - arrived)
+        and is_link(ports[later], passage, ports[later + 1], arrived, departures[later])
     }
 
     invariant rank(ports[index].arrivals[week])
         + score_between(voyage, departures, index, departures.size)
       == rank(ports[ports.size - 1].arrivals[last_week])
+
+    invariant if index == departures.size {
+      week == last_week
+    } else {
+      arrival_before(voyage, departures, departures.size)
+        == ports[ports.size - 1].first_day + 7 * last_week
+    }
 
     spec unchanged = departures
     destination = ports[index + 1]
@@ -145,6 +156,15 @@ pub fn best_itinerary(voyage: Voyage) -> Itinerary {
     }
   }
 
+  // None that scores as much has any departure that's earlier.
+  claim every rival: List<Int> {
+    if is_legal(voyage, rival)
+        and rival.size == result.departures.size
+        and total_score(voyage, rival) == result.total {
+      every index, departure in result.departures { departure <= rival[index] }
+    }
+  }
+
   ports = reachable_ports(voyage)
   furthest = ports[ports.size - 1]
   totals = furthest.arrivals.map(arrival => rank(arrival))
@@ -157,11 +177,22 @@ pub fn best_itinerary(voyage: Voyage) -> Itinerary {
     last_port_bounds(voyage, ports, totals[week], rival)
   }
 
+  departures = departures_to(voyage, ports, week)
+  prove every rival: List<Int> {
+    if is_legal(voyage, rival)
+        and rival.size == departures.size
+        and total_score(voyage, rival) == totals[week] {
+      every index, departure in departures { departure <= rival[index] }
+    }
+  } by {
+    ties_go_early(voyage, ports, departures, week, rival)
+  }
+
   refused: List<Int> = if voyage.passages.get(ports.size - 1) is some(blocked) {
     furthest.ready_days(blocked)
   } else {
     []
   }
 
-  Itinerary { departures: departures_to(voyage, ports, week), total: totals[week], refused }
+  Itinerary { departures, total: totals[week], refused }
 }

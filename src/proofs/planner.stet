@@ -2,7 +2,7 @@
 part of planner
 
 // Of all the ways to leave in this week, `arrival` comes from the best, and is none if there's
-// none.
+// none. Of equally good ways, it comes from the earliest.
 spec fn is_best_arrival(before: Port, passage: Passage, week: Int, arrival: Arrival?) -> Bool {
   departure = before.first_day + 7 * (passage.stay.min_weeks + week)
   earliest = week - (passage.stay.max_weeks - passage.stay.min_weeks)
@@ -12,6 +12,9 @@ spec fn is_best_arrival(before: Port, passage: Passage, week: Int, arrival: Arri
       and earliest <= found.previous_week <= week
       and before.arrivals[found.previous_week] is some(previous)
       and found.total == previous.total + passage_score(passage, departure)
+      and every sooner in max(earliest, 0)..found.previous_week {
+        rank(before.arrivals[sooner]) < previous.total
+      }
   } else {
     true
   }
@@ -123,4 +126,105 @@ proof fn last_port_bounds(voyage: Voyage, ports: [Port], best: Int, rival: [Int]
   if is_legal(voyage, rival) and rival.size == ports.size - 1 {
     ports_match(voyage, ports, rival, rival.size)
   }
+}
+
+// A passage that leaves on `departure` is recorded as following the arrival on the day `arrived`.
+spec fn is_link(before: Port, passage: Passage, after: Port, arrived: Int, departure: Int) -> Bool {
+  week = (departure + passage.days - after.first_day) / 7
+  departure + passage.days == after.first_day + 7 * week
+    and 0 <= week < after.arrivals.size
+    and after.arrivals[week] is some(arrival)
+    and arrived == before.first_day + 7 * arrival.previous_week
+}
+
+spec fn is_traced(voyage: Voyage, ports: [Port], departures: [Int]) -> Bool {
+  departures.size == ports.size - 1
+    and departures.size <= voyage.passages.size
+    and every index, departure in departures {
+      is_link(
+        ports[index],
+        voyage.passages[index],
+        ports[index + 1],
+        arrival_before(voyage, departures, index),
+        departure,
+      )
+    }
+}
+
+// A rival that arrives no sooner, and with the best total for its day, did the same in the port
+// before. If it had been sooner there, the two itineraries would cross, and one of them would do
+// better to swap beginnings with the other.
+proof fn no_crossing(
+  before: Port,
+  passage: Passage,
+  after: Port,
+  arrived: Int,
+  departure: Int,
+  rival_arrived: Int,
+  rival_departure: Int,
+  total: Int,
+) {
+  require follows(before, passage, after), is_link(before, passage, after, arrived, departure)
+  require arrives(before, rival_arrived, total), is_safe(passage, rival_departure)
+  require is_allowed_stay(passage.stay, rival_departure - rival_arrived),
+    departure <= rival_departure
+  require not arrives(
+    after,
+    rival_departure + passage.days,
+    total + passage_score(passage, rival_departure) + 1,
+  )
+  claim arrived <= rival_arrived and not arrives(before, rival_arrived, total + 1)
+
+  next_port_matches(before, passage, after, rival_arrived, total, rival_departure)
+  if arrives(before, rival_arrived, total + 1) {
+    next_port_matches(before, passage, after, rival_arrived, total + 1, rival_departure)
+  } else if rival_arrived < arrived {
+    prove arrives(before, arrived, total + 1)
+    prove is_allowed_stay(passage.stay, rival_departure - arrived)
+    next_port_matches(before, passage, after, arrived, total + 1, rival_departure)
+  }
+}
+
+proof fn never_later(voyage: Voyage, ports: [Port], ours: [Int], rival: [Int], count: Int) {
+  require is_chain(voyage, ports), is_traced(voyage, ports, ours), is_legal(voyage, rival)
+  require rival.size == ours.size, 0 <= count <= ours.size
+  require arrival_before(voyage, ours, count) <= arrival_before(voyage, rival, count)
+  require not arrives(
+    ports[count],
+    arrival_before(voyage, rival, count),
+    score_between(voyage, rival, 0, count) + 1,
+  )
+  claim every index in 0..count { ours[index] <= rival[index] }
+  decreases count
+
+  if count > 0 {
+    last = count - 1
+    ports_match(voyage, ports, rival, last)
+    no_crossing(
+      ports[last],
+      voyage.passages[last],
+      ports[count],
+      arrival_before(voyage, ours, last),
+      ours[last],
+      arrival_before(voyage, rival, last),
+      rival[last],
+      score_between(voyage, rival, 0, last),
+    )
+    never_later(voyage, ports, ours, rival, last)
+  }
+}
+
+proof fn ties_go_early(voyage: Voyage, ports: [Port], ours: [Int], week: Int, rival: [Int]) {
+  require is_chain(voyage, ports), is_traced(voyage, ports, ours)
+  require arrival_before(voyage, ours, ours.size) == ports[ours.size].first_day + 7 * week
+  require is_legal(voyage, rival), rival.size == ours.size
+  require every other, arrival in ports[ours.size].arrivals {
+    rank(arrival) <= total_score(voyage, rival)
+      and (other >= week or rank(arrival) < total_score(voyage, rival))
+  }
+
+  claim every index, departure in ours { departure <= rival[index] }
+
+  ports_match(voyage, ports, rival, rival.size)
+  never_later(voyage, ports, ours, rival, rival.size)
 }
