@@ -129,6 +129,27 @@ pub fn Model.itineraries(self, count: Int) -> List<List<Int>> {
   longer
 }
 
+// Returns the days on which some itinerary is ready to leave on this passage. It keeps only the
+// days, and not the itineraries, so it can follow a long voyage.
+pub fn Model.ready_days(self, index: Int) -> List<Int> {
+  arrivals: List<Int> = if index == 0 {
+    [@voyage.start.day_number()]
+  } else {
+    days = @voyage.passages[index - 1].days
+    @ready_days(index - 1)
+      .filter(day => @is_open(index - 1, day, day + days))
+      .map(day => day + days)
+  }
+
+  stay = @voyage.passages[index].stay
+  var ready = Set<Int>()
+  for arrival in arrivals {
+    for weeks in stay.min_weeks..=stay.max_weeks { ready.add(arrival + 7 * weeks) }
+  }
+
+  ready.keys().sorted()
+}
+
 pub fn Model.score(self, index: Int, departure: Int) -> Int {
   passage = @voyage.passages[index]
   var score = 0

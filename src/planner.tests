@@ -1,6 +1,6 @@
 import random
 import ./helpers { between, day, passage, voyage_from }
-import ./model { Model, random_voyage }
+import ./model { Model, long_voyage, random_voyage }
 
 test "waits in port for a better month" {
   spring = passage(0, 20, days: 10, scores: [1, 1, 9, 1, 1, 1, 1, 1, 1, 1, 1, 1])
@@ -63,4 +63,14 @@ test "the refused days are all those on which the blocked passage was ready" (se
   fearless.passages[blocked].forbidden.clear()
   ready = Model(fearless).itineraries(blocked + 1).map(departures => departures[blocked])
   expect found.refused == Set.of(ready).keys().sorted()
+}
+
+test "a long voyage's refused days are all those on which it was ready" (seed: u64) {
+  var rng = random.new(seed)
+  var drawn = long_voyage(edit rng).0
+  blocked = rng.below(drawn.passages.size)
+  drawn.passages[blocked].forbidden.push(between("01-01", "12-31"))
+  found = best_itinerary(drawn)
+  expect found.departures.size == blocked
+  expect found.refused == Model(drawn).ready_days(blocked)
 }
