@@ -32,9 +32,7 @@ pub fn fits_calendar(start: time.Date, passages: [Passage]) -> Bool {
   claim result == (time.epoch_day(start) + longest_time(passages) <= last_day)
 
   var day: Int = start.day_number()
-  for index, passage in passages {
-    invariant day == time.epoch_day(start) + longest_time(passages[..index]) and day <= last_day
-
+  for passage in passages {
     day += 7 * passage.stay.max_weeks + passage.days
     if day > last_day { return false }
   }

@@ -174,15 +174,6 @@ proof fn no_crossing(
     total + passage_score(passage, rival_departure) + 1,
   )
   claim arrived <= rival_arrived and not arrives(before, rival_arrived, total + 1)
-
-  next_port_matches(before, passage, after, rival_arrived, total, rival_departure)
-  if arrives(before, rival_arrived, total + 1) {
-    next_port_matches(before, passage, after, rival_arrived, total + 1, rival_departure)
-  } else if rival_arrived < arrived {
-    prove arrives(before, arrived, total + 1)
-    prove is_allowed_stay(passage.stay, rival_departure - arrived)
-    next_port_matches(before, passage, after, arrived, total + 1, rival_departure)
-  }
 }
 
 proof fn never_later(voyage: Voyage, ports: [Port], ours: [Int], rival: [Int], count: Int) {

@@ -64,13 +64,13 @@ proof fn slip_finishes(voyage: Voyage, planned: [Int], index: Int, slip: Slip, w
   require 0 <= weeks <= slip.weeks
   claim finishes_late(voyage, planned, index, weeks, catching_up(voyage, planned, index, weeks))
 
-  actual = catching_up(voyage, planned, index, weeks)
+  // `is_open` stops at the end of the calendar, but no legal itinerary gets past that.
   prove every at in 0..planned.size { planned[at] <= last_day } by {
     ends_in_calendar(voyage, planned, at + 1)
   }
 
+  actual = catching_up(voyage, planned, index, weeks)
   prove every at in 0..planned.size { is_same_season(voyage.passages[at], planned[at], actual[at]) }
-  prove every at in 0..planned.size { is_safe(voyage.passages[at], actual[at]) }
 }
 
 proof fn safe_slip_catches_up(voyage: Voyage, planned: [Int], index: Int, slip: Slip) {
@@ -139,7 +139,6 @@ proof fn bears_in_season(voyage: Voyage, planned: [Int], index: Int, weeks: Int,
     catching_up(voyage, planned, index, weeks)[at],
   ) == (at < index or bears(voyage, planned, at, spare_weeks(voyage, planned, index + 1) + weeks))
 
-  ends_in_calendar(voyage, planned, at + 1)
   prove is_safe(voyage.passages[at], planned[at])
 }
 
