@@ -49,12 +49,26 @@ beats this passage's own forbidden season, whatever that does to your stays and 
 Proved, for any voyage as it was read, whenever the planner returns an answer:
 - No day of a passage is in a forbidden season, even one that wraps around the new year.
 - Every stay is a whole number of weeks, from its minimum to its maximum.
-- The total score is right, and no itinerary that keeps those rules scores more.
+- The total score is right, and no itinerary that keeps those rules scores more. None that scores as
+  much leaves any port sooner.
 - If an itinerary exists, one is found. If not, the planner stops at the first passage that no
   itinerary can sail.
-- Leaving late by up to the slip neither overruns that stay nor meets that passage's forbidden seasons.
+- If the earlier passages left as planned, and you leave late by any whole number of weeks up to the
+  slip, you can still sail that passage and every later one in its planned season, within all your
+  stays. After a longer delay you can't, however you choose the later stays.
+- The limit that's blamed for a slip is the right one: the first passage that would miss its season
+  after one more week, or else the stay.
+- The last departure is the last day to leave before the passage would meet its next forbidden season.
 
-Only tested:
-- That a slip also keeps the later passages in season, and is as long as it can be, and that ties go
-  to the earliest departures. These are compared with a search of every itinerary on small voyages.
-- Reading the file, drawing the chart and its words, and that the program doesn't crash.
+The proofs begin after the file has been read, and stop at the days and weeks that are handed to the
+chart. These are only tested:
+- **The chart and its words.** Tests chart generated voyages of up to twelve passages, and read each
+  SVG back by its own month and year headings. The shades, scores, hatching, itinerary, amber areas,
+  dotted lines, and the words about the voyage are compared with a separate, slow model.
+- **The days on which a passage that can't be reached was ready,** against that model.
+- **Reading the file.** Generated voyages read back as they were written, and a sample's words are
+  spoiled one at a time, and its lines repeated and misplaced, to see that each mistake is reported.
+- **The command:** that it charts the planner's answer for the file that it's given, its exit codes,
+  and that it doesn't crash.
+
+No test renders the chart, so nothing checks that its text fits in your browser's font.
