@@ -136,6 +136,22 @@ test "a second season isn't taken for part of the first one's name" {
     == "no mistake"
 }
 
+test "a second season is refused without a name of its own, or with a slip in its spelling" {
+  second = each(
+    ", Jun to Nov",
+    ", Jun to Nov (hurricanes)",
+    ", Jun to Sept: hurricanes",
+    ", Jun-Nov: hurricanes",
+    ", 1 Jun to 30 Nov: hurricanes",
+  )
+  expect mistake_with("gales", "gales{second}").starts_with("9: `avoid` has two seasons")
+}
+
+test "a season isn't taken for part of a passage's name" {
+  expect mistake_with("Madeira", "Madeira avoid Jun to Nov: hurricanes")
+    == "5: `passage` has an `avoid` in its name, which needs its own line"
+}
+
 test "a voyage with no title gets a plain one" {
   expect read(plain_lines()[1..].join("\n")).title == "Sailing seasons"
 }
