@@ -1,6 +1,7 @@
 import random
-import ./helpers { between, date, file_text, passage }
-import ./model { long_voyage, random_voyage }
+import time
+import ./helpers { between, date, day, file_text, passage }
+import ./model { Model, long_voyage, random_voyage }
 
 const sample = """
   # Our plan
@@ -150,6 +151,73 @@ test "a second season is refused without a name of its own, or with a slip in it
 test "a season isn't taken for part of a passage's name" {
   expect mistake_with("Madeira", "Madeira avoid Jun to Nov: hurricanes")
     == "5: `passage` has an `avoid` in its name, which needs its own line"
+}
+
+// Writes a day as someone might who hasn't read README.md.
+fn loosely(edit rng: random.Rng, date: time.Date, has_day: Bool) -> Text {
+  name = time.month_names[date.month - 1]
+  short = name.first_bytes([3, 4, 9][rng.below(3)])
+  month = [copy short, "{short}.", short.lower_ascii(), short.upper_ascii()][rng.below(4)]
+  if not has_day { return month }
+  forms: List<Text> = [
+    "{month} {date.day}",
+    "{month}{date.day}",
+    "{date.day} {month}",
+    "the {date.day}th of {month}",
+  ]
+  forms[rng.below(forms.size)]
+}
+
+// Draws any season at all, and a loose way to write it.
+fn loose_season(edit rng: random.Rng) -> (Season, Text) {
+  first = time.Date.from_day_number(day("2000-01-01") + rng.below(366))
+  last = time.Date.from_day_number(day("2000-01-01") + rng.below(366))
+  has_days = rng.below(2) == 0
+  link = [" to ", " To ", "-", " – ", "\u{a0}to\u{a0}", " until ", " through to "][rng.below(7)]
+  text = loosely(edit rng, first, has_days) + link + loosely(edit rng, last, has_days)
+  (from, to) = if has_days {
+    (first, last)
+  } else {
+    (first.year_month().first_day(), last.year_month().last_day())
+  }
+
+  (between("{from}"[5..], "{to}"[5..]), text)
+}
+
+test "a season that runs on from a name is either avoided or reported" (seed: u64) {
+  var rng = random.new(seed)
+  (season, written) = loose_season(edit rng)
+  [from, to] = List.filled_by(2, _ => time.month_names[rng.below(12)]) else panic("there are two")
+  lead = [
+    "passage Out{[" ", ", ", "\t"][rng.below(3)]}avoid ",
+    "passage Out\navoid {from} 10 to {to} 20: gales{[", ", ";", " and ", " avoid ", "/"][rng.below(5)]}",
+  ][rng.below(2)]
+  lines = header + [lead + written + ["", ": ice", " ice", " (ice)"][rng.below(4)]] + details[..3]
+  found = read(lines.join("\n")) catch mistake {
+    expect mistake.line == header.size + lead.lines().size
+    return
+  }
+
+  var meant = copy found
+  meant.passages[0].forbidden = [season]
+  (avoided, wanted) = (Model(found), Model(meant))
+  for today in day("2028-01-01")..=day("2028-12-31") {
+    expect wanted.is_open(0, today, today) or not avoided.is_open(0, today, today)
+  }
+}
+
+test "a name may mention a place, or months that its own season avoids" {
+  name = each(
+    "Cape May gales",
+    "ice off Jan Mayen",
+    "Cape May to Bermuda: gales",
+    "marine fog, and decks awash",
+    "gales (Dec–Feb)",
+  )
+  expect read(sample.replace("gales", name)).passages[0].forbidden[0].name == name
+
+  heading = each("Cape May to Jan Mayen", "Azores (May to Jul)", "Inland, to avoid Cape May")
+  expect read(sample.replace("Leg #1 to Madeira", heading)).passages[0].name == heading
 }
 
 test "a voyage with no title gets a plain one" {
