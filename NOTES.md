@@ -11,10 +11,9 @@
 - **Whose season ends a slip?** A late departure can cost a later passage its season, or overrun
   the stay. So the chart gives both the slip that the whole voyage can absorb, and the last day to
   leave in this passage's own season.
-- **May a season's name mention months?** `avoid Jan to Feb: gales, Jun to Nov: hurricanes` is
-  plainly two seasons, and is refused. Without the second colon it can't be told from a remark such
-  as `gales, worst Dec to Jan`, so it's kept as the name, and those months aren't avoided. Refusing
-  every such name would be safer, but would turn away files that are right.
+- **May a name mention one month?** `avoid Jan to Feb: gales, Jul: fog` keeps `Jul: fog` as part of
+  the name, and July isn't avoided. The same goes for `Jun to Nvo`, where only one month can be
+  read. Refusing those would also turn away `Cape May gales` and `ice off Jan Mayen`.
 
 ## Rules that must always hold
 1. We're never at sea in a season that we refused, even one that wraps around the new year.
@@ -36,6 +35,9 @@
 - With no itinerary, the chart threads the best one as far as it goes, with no slips. It marks each
   day on which any itinerary would be ready for the passage that can't be reached.
 - A season that ends on `Feb 28` leaves February 29 open. One that ends on `Feb` or `Feb 29` doesn't.
+- A season's name that mentions two months is refused as a second season, unless they differ and the
+  season has all of the months from one to the other, as in `Nov to Mar: gales, worst Dec to Jan`.
+  So is one with `to`, a month and a colon, and a passage's name with `avoid` and then two months.
 - The months run from the start to two months past the last thing that's planned, and at least a
   year. A last departure beyond them is given in words alone.
 - A comment is a line that begins with `#`, or what follows a `#` that stands alone.

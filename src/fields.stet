@@ -42,14 +42,46 @@ pub fn forbidden_season(text: Str) -> Season? {
   Season { first, last, name: unicode.trim(name else "") }
 }
 
-// Reports whether a season's name goes on to another named season, as in "gales, Jun to Nov: ice".
-// Months with no colon after them may just be a remark, as in "gales, worst Dec to Jan".
-pub fn has_another_season(name: Str) -> Bool {
+// Reports whether a season's name goes on to another season, as in "gales, Jun to Nov". Months that
+// it already avoids are just a remark, as in "Nov to Mar: gales, worst Dec to Jan".
+pub fn has_another_season(season: Season) -> Bool {
+  months = months_mentioned(season.name)
+  for at in 1..months.size {
+    (from, to) = (months[at - 1], months[at])
+
+    // From a month to itself may be most of a year, as Jun 20 to Jun 10 is.
+    if from == to or not season.covers_months(from, to) { return true }
+  }
+
+  has_named_season(season.name)
+}
+
+// Finds the end of a season and its colon, as in "gales, Jnu to Nov: ice", however it begins.
+fn has_named_season(name: Str) -> Bool {
   (before_colon, some(_)) = name.cut_last(':') else return false
   before_colon.split(':').any(part => {
     unicode.words(part).split_where(word => word == "to") is [_, .., last]
       and day_of_year(last, month => end_of_month(month)) is not none
   })
+}
+
+// Reports whether a passage's name goes on to a season, as in "Out, avoid Jun to Nov".
+pub fn has_avoid_line(name: Str) -> Bool {
+  name.lower_ascii().cut_text("avoid").1 is some(rest) and months_mentioned(rest).size >= 2
+}
+
+// This takes more spellings than `month_named` does, since it's looking for mistakes: any word that
+// is the first three or more letters of a month.
+fn months_mentioned(text: Str) -> List<time.Month> {
+  var months = List<time.Month>()
+  for word in unicode.split_where(text, c => not unicode.is_letter(c)) {
+    if word.size < 3 { continue }
+    index =
+      time.month_names.find_where(name => word.equals_no_case_ascii(name.first_bytes(word.size)))
+    months.push((index else continue) + 1)
+  }
+
+  months
 }
 
 fn day_of_year(words: [Str], when_no_day: fn(time.Month) -> MonthDay) -> MonthDay? {

@@ -39,3 +39,11 @@ pub fn Season.covers(self, date: time.Date) -> Bool {
   today = (date.month, date.day)
   if first <= last { first <= today and today <= last } else { first <= today or today <= last }
 }
+
+// Reports whether the season has every day from the start of one month to the end of the other.
+pub fn Season.covers_months(self, from: time.Month, to: time.Month) -> Bool {
+  months = Season { first: MonthDay { month: from, day: 1 }, last: end_of_month(to) }
+  first = time.Date { year: leap_year, month: 1, day: 1 }
+  last = time.Date { year: leap_year, month: 12, day: 31 }
+  first.through(last).all(date => @covers(date) or not months.covers(date))
+}

@@ -83,14 +83,18 @@ fn read_lines(text: Str) -> List<Line> {
 
 fn read_season(line: Line) -> Season {
   season = fields.forbidden_season(line.value) else fail line.malformed()
-  if fields.has_another_season(season.name) {
-    fail line.mistake("has two seasons, and each needs its own line")
+  if fields.has_another_season(season) {
+    fail line.mistake("has two seasons, and each needs its own line (or put a # before a remark)")
   }
 
   season
 }
 
 fn read_passage(heading: Line, details: [Line]) -> Passage {
+  if fields.has_avoid_line(heading.value) {
+    fail heading.mistake("has an `avoid` in its name, which needs its own line")
+  }
+
   var stay: Stay? = none, days: SailingDays? = none, scores: [Score; 12]? = none
   var forbidden = List<Season>()
   for line in details {

@@ -132,7 +132,7 @@ test "a second season isn't taken for part of the first one's name" {
   second =
     each(", Jun to Nov: hurricanes", "; june 1 to november 30 : hurricanes", " avoid Jun to Nov:")
   expect mistake_with("gales", "gales{second}")
-    == "9: `avoid` has two seasons, and each needs its own line"
+    == "9: `avoid` has two seasons, and each needs its own line (or put a # before a remark)"
   expect mistake_with("gales", each("gales, worst Dec to Jan", "Biscay to Madeira: gales"))
     == "no mistake"
 }
@@ -142,10 +142,16 @@ test "a second season is refused without a name of its own, or with a slip in it
     ", Jun to Nov",
     ", Jun to Nov (hurricanes)",
     ", Jun to Sept: hurricanes",
+    ", Jnu to Nov: hurricanes",
     ", Jun-Nov: hurricanes",
     ", 1 Jun to 30 Nov: hurricanes",
   )
   expect mistake_with("gales", "gales{second}").starts_with("9: `avoid` has two seasons")
+}
+
+test "a second season is refused even if the first has both of its ends" {
+  second = each("Mar to Dec", "Nov to Dec", "Jan 20 to Jan 10")
+  expect mistake_with("gales", "gales, {second}").starts_with("9: `avoid` has two seasons")
 }
 
 test "a season isn't taken for part of a passage's name" {
