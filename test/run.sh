@@ -31,6 +31,7 @@ mv out printed
 expect_exit 0 "$PROGRAM" plan -o chart.svg
 cmp printed chart.svg
 expect_exit 2 "$PROGRAM" plan -o plan
+expect_exit 2 "$PROGRAM" -o plan < plan
 
 echo 'avoid Dec to Jun' >> plan
 expect_exit 1 "$PROGRAM" plan -o chart.svg
