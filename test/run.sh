@@ -30,8 +30,23 @@ expect_text out 'Trinidad &amp; Tobago to Grenada'
 mv out printed
 expect_exit 0 "$PROGRAM" plan -o chart.svg
 cmp printed chart.svg
-expect_exit 2 "$PROGRAM" plan -o plan
-expect_exit 2 "$PROGRAM" -o plan < plan
+
+# However the voyage comes in, it gives the same chart, and no name for it can be saved over.
+cp plan original
+ln -s plan soft
+ln plan hard
+for voyage in plan soft hard; do
+  for arguments in "$voyage" "< $voyage" "/dev/stdin < $voyage"; do
+    rm chart.svg
+    expect_exit 0 sh -c "\"\$0\" -o chart.svg $arguments" "$PROGRAM"
+    cmp printed chart.svg
+    for chart in plan ./plan soft hard; do
+      expect_exit 2 sh -c "\"\$0\" -o $chart $arguments" "$PROGRAM"
+      expect_text err 'would overwrite the voyage'
+      cmp original "$chart"
+    done
+  done
+done
 
 echo 'avoid Dec to Jun' >> plan
 expect_exit 1 "$PROGRAM" plan -o chart.svg
