@@ -43,4 +43,4 @@
 - A comment is a line that begins with `#`, or what follows a `#` that stands alone.
 - A line ends with LF or CR LF. Any other line break inside one, such as a lone CR, is a mistake.
 - `title` is optional. A voyage whose longest stays would take it past the year 9999 is refused.
-- The chart is never saved over the file that's named as the voyage.
+- The chart is never saved over the voyage's file, whether that's named or is given by `< FILE`.

@@ -19,33 +19,44 @@ Options is cli.Cli { file as "FILE", out as "-o --out CHART" }
 
 type Failure = no_itinerary(Text) | bad_input(Text) | write_failed(Text)
 
-fn read_input(file: cli.File?) -> Text {
-  bytes = io.reader_or_stdin(file?.path()).read_all() catch e { fail Failure.bad_input("{e}") }
-  bytes.into_text() else fail Failure.bad_input("the voyage isn't UTF-8 text")
+// `source` is the file that the bytes came from, by its name or as standard input.
+data Input { bytes: List<u8>, source: io.Stat? }
+
+fn read_input(file: cli.File?) -> Input {
+  if file is some(named) {
+    Input { bytes: io.reader(named.path()).read_all(), source: io.stat(named.path()) }
+  } else if io.open_stdin() is some(redirected) {
+    Input { bytes: redirected.read_all(), source: redirected.stat() }
+  } else {
+    Input { bytes: io.stdin().read_all(), source: none }
+  }
 }
 
-fn save_chart(options: Options, chart: Str) {
+fn save_chart(out: cli.File?, chart: Str, source: io.Stat?) {
   {
-    if options.file is some(file)
-        and options.out is some(out)
-        and io.is_same_file(file.path(), out.path()) {
+    if source is some(voyage)
+        and out is some(named)
+        and io.stat(named.path()) is some(existing)
+        and existing.is_same_file(voyage) {
       fail Failure.bad_input("the chart would overwrite the voyage")
     }
 
-    io.save_or_print(options.out?.path(), add => add(chart))
+    io.save_or_print(out?.path(), add => add(chart))
   } catch io.Error(e) {
     fail Failure.write_failed("couldn't write the chart: {e}")
   }
 }
 
 fn run(options: Options) {
-  voyage = voyage_file.read(read_input(options.file)) catch voyage_file.Mistake(mistake) {
+  input = read_input(options.file) catch e { fail Failure.bad_input("{e}") }
+  text = input.bytes.utf8() else fail Failure.bad_input("the voyage isn't UTF-8 text")
+  voyage = voyage_file.read(text) catch voyage_file.Mistake(mistake) {
     place = if mistake.line is some(line) { "line {line}: " } else { "" }
     fail Failure.bad_input(place + mistake.message)
   }
 
   itinerary = planner.best_itinerary(voyage)
-  save_chart(options, page.svg(voyage, itinerary))
+  save_chart(options.out, page.svg(voyage, itinerary), input.source)
 
   reached = itinerary.departures.size
   if voyage.passages.get(reached) is some(blocked) {
