@@ -1,10 +1,11 @@
 // Charts generated voyages, reads each chart back, and compares all that's on it with the model.
 import random
 import time
+import ../helpers { between }
 import ../model { Model, long_voyage, random_voyage }
 import ../planner { Itinerary }
 import ../slip { Slip }
-import ../voyage { Passage, Voyage }
+import ../voyage { Passage, Stay, Voyage }
 import ./page
 import ./reader { Chart, Spot, month_names }
 
@@ -335,6 +336,31 @@ test "each stay is given in weeks, where it ends" (seed: u64) {
   }
 }
 
+// A plain range of dates promises that we were ready in each of its weeks.
+fn ready_words(ready: [Int]) -> Text {
+  (first, last) = (ready[0], ready[ready.size - 1])
+  if first == last { return "Ready only on {written(first)}" }
+  var weeks = List<Int>()
+  for day in first..=last by 7 { weeks.push(day) }
+
+  range = "from {written(first)} to {written(last)}"
+  if weeks.all(day => ready.has(day)) { return "Ready {range}" }
+  "Ready in {ready.size} of the {weeks.size} weeks {range}"
+}
+
+test "the words give just the weeks in which a long voyage was ready" (seed: u64) {
+  var rng = random.new(seed)
+  var long = long_voyage(edit rng).0
+  blocked = rng.below(long.passages.size)
+  long.passages[blocked].forbidden.push(between("01-01", "12-31"))
+
+  // A short stay can't make up for the weeks that the passage before had to skip.
+  stay = long.passages[blocked].stay
+  long.passages[blocked].stay = Stay { ..stay, max_weeks: stay.min_weeks + rng.below(4) }
+  drawn = Charted(long, planner.best_itinerary(long))
+  expect drawn.chart.words_beside(blocked)[2] == ready_words(drawn.model.ready_days(blocked))
+}
+
 test "the words sum up the voyage, or name the first passage that can't be reached" (seed: u64) {
   drawn = charted(seed)
   Charted { voyage, model, chart, .. } = drawn
@@ -355,15 +381,10 @@ test "the words sum up the voyage, or name the first passage that can't be reach
   name = voyage.passages[blocked].name
   expect summaries == ["No itinerary: passage {blocked + 1}, {name}, can’t be reached."]
 
-  ready = drawn.itinerary.refused.sorted().map(day => written(day))
   expect chart.words_beside(blocked) == [
     "{blocked + 1}. {name}",
     "Can’t be reached",
-    if ready.size == 1 {
-      "Ready only on {ready[0]}"
-    } else {
-      "Ready from {ready[0]} to {ready[ready.size - 1]}"
-    },
+    ready_words(model.ready_days(blocked)),
     "Every departure meets a forbidden season",
   ]
   for row in blocked + 1..voyage.passages.size {
