@@ -33,7 +33,8 @@
   and the stay end it in the same week, the chart names the season, and of several seasons, the
   earliest passage's.
 - With no itinerary, the chart threads the best one as far as it goes, with no slips. It marks each
-  day on which any itinerary would be ready for the passage that can't be reached.
+  day on which any itinerary would be ready for the passage that can't be reached. If those skip
+  some weeks, the words say in how many weeks we'd be ready.
 - A season that ends on `Feb 28` leaves February 29 open. One that ends on `Feb` or `Feb 29` doesn't.
 - A season's name that mentions two months is refused as a second season, unless they differ and the
   season has all of the months from one to the other, as in `Nov to Mar: gales, worst Dec to Jan`.

@@ -67,13 +67,20 @@ fn season_end(passage: Passage, departure: Int) -> Label {
   Label { text: "Last departure this season: {date_text(last)}" }
 }
 
+// The days are whole weeks apart, and an earlier passage's season can leave gaps among them.
+fn readiness(refused: [Int]) -> Text {
+  (first, last) = (refused[0], refused[refused.size - 1])
+  if refused.size == 1 { return "Ready only on {date_text(first)}" }
+  weeks = (last - first) / 7 + 1
+  dates = "from {date_text(first)} to {date_text(last)}"
+  if refused.size == weeks { return "Ready {dates}" }
+  "Ready in {refused.size} of the {weeks} weeks {dates}"
+}
+
 fn dead_end(refused: [Int]) -> List<Label> {
-  first = date_text(refused[0])
-  last = date_text(refused[refused.size - 1])
-  ready = if refused.size == 1 { "Ready only on {first}" } else { "Ready from {first} to {last}" }
   [
     Label { text: "Can’t be reached", style: "trouble" },
-    Label { text: ready },
+    Label { text: readiness(refused) },
     Label { text: "Every departure meets a forbidden season" },
   ]
 }

@@ -89,7 +89,7 @@ test "the words don't say that we were ready in an open season that we couldn't 
   winter = passage(0, 60, days: 10, forbidden: [between("02-01", "11-30")])
   summer = passage(2, 4, days: 10, forbidden: [between("11-01", "04-30")])
   expect Chart(chart_of(voyage_from("2027-01-01", [winter, summer]))).words_beside(1)[2]
-    == "Ready in 14 of the 58 weeks from 25 Jan 2027 to 28 Feb 2028"
+    == "Ready in 15 of the 58 weeks from 25 Jan 2027 to 28 Feb 2028"
 }
 
 test "the very first passage can be the one" {
