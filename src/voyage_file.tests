@@ -37,6 +37,16 @@ test "reads a file as other editors save it" {
   expect read(sample.replace("sail 10 ", "sail\u{a0}10\u{a0}").replace("  ", "\t")) == read(sample)
 }
 
+test "any kind of space reads as a plain one, even beside a #" {
+  space = each("\t", "\u{a0}", "\u{2009}", "\u{202f}", "\u{3000}")
+  text = sample.replace("weeks", "weeks # a visa").replace("gales", "gales #")
+  for at, byte in text.bytes {
+    if byte != ' ' { continue }
+    found = read(text[..at] + space + text[at + 1..])
+    expect file_text(found).replace(space, " ") == file_text(read(sample))
+  }
+}
+
 test "a mistake is reported with its line" {
   expect mistake_with("avoid Aug", "aviod Aug")
     == "10: `aviod` isn't one of title, start, passage, stay, sail, scores, avoid"
