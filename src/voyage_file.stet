@@ -37,8 +37,11 @@ fn Line.set_once<T>(self, edit slot: T?, take value: T?) {
 // can be named "Leg #2".
 fn without_comment(text: Str) -> Str {
   if text.starts_with("#") { return "" }
-  for at, byte in text.bytes {
-    if byte == '#' and text[at - 1].is_space() and (text.get(at + 1) else ' ').is_space() {
+  chars = unicode.char_indices(text).list()
+  for index, (at, c) in chars {
+    if c == '#'
+        and chars[index - 1].1.is_space()
+        and (chars.get(index + 1)?.1 else ' ').is_space() {
       return unicode.trim(text[..at])
     }
   }
