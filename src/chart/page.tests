@@ -92,6 +92,17 @@ test "the words don't say that we were ready in an open season that we couldn't 
     == "Ready in 15 of the 58 weeks from 25 Jan 2027 to 28 Feb 2028"
 }
 
+// Returns the room between the start of the first passage's name and the months.
+fn room_for(name: Str) -> F64 {
+  chart = Chart(chart_of(voyage_from("2027-01-01", [Passage { ..passage(0, 0, days: 3), name }])))
+  chart.columns[0].from - chart.all("name")[0].number("x")
+}
+
+test "the months don't paint over the end of a name in Cyrillic" {
+  // Chromium draws this line 352.4 pixels wide.
+  expect room_for("ПЕТРОПАВЛОВСК-КАМЧАТСКИЙ ДО МАГАДАНА") > 352.4
+}
+
 test "the very first passage can be the one" {
   chart = chart_of(voyage_from("2027-01-01", [
     passage(0, 0, days: 400, forbidden: [between("05-01", "05-01")]),
