@@ -1,3 +1,4 @@
+import random
 import ../helpers { between, day, passage, voyage_from }
 import ../planner
 import ../voyage { Passage }
@@ -101,6 +102,38 @@ fn room_for(name: Str) -> F64 {
 test "the months don't paint over the end of a name in Cyrillic" {
   // Chromium draws this line 352.4 pixels wide.
   expect room_for("ПЕТРОПАВЛОВСК-КАМЧАТСКИЙ ДО МАГАДАНА") > 352.4
+}
+
+// How wide Chromium draws each place and the " to " after it, in bold Liberation Sans at 14 pixels.
+// That font has the widths of Arial.
+const measured: List<(Text, F64)> = [
+  ("Falmouth", 84.0),
+  ("Las Palmas", 98.0),
+  ("Good Hope", 96.4),
+  ("Tonga", 61.9),
+  ("Opua", 56.8),
+  ("Nouméa", 76.2),
+  ("WOLLONGONG", 126.0),
+  ("Ærøskøbing", 102.7),
+  ("ÞÓRSHÖFN", 100.3),
+  ("Θεσσαλονίκη", 110.5),
+  ("ΣΑΜΟΘΡΑΚΗ", 111.6),
+  ("Шумшу", 72.5),
+  ("Находка", 78.4),
+  ("Южно-Курильск", 132.8),
+  ("МАГАДАН", 90.6),
+]
+
+test "there's room for a name of any length, in any of these alphabets" (seed: u64) {
+  var rng = random.new(seed), name = "", width = 15.6  // The line begins with "1. ".
+  places = List.filled_by(1 + rng.below(3), _ => rng.below(measured.size))
+  for _ in 0..=rng.below(12) {
+    (place, pixels) = measured[places[rng.below(places.size)]]
+    name += "{place} to "
+    width += pixels
+  }
+
+  expect room_for(name) > width
 }
 
 test "the very first passage can be the one" {
