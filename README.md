@@ -71,4 +71,5 @@ chart. These are only tested:
 - **The command:** that it charts the planner's answer for the file that it's given, its exit codes,
   and that it doesn't crash.
 
-No test renders the chart, so nothing checks that its text fits in your browser's font.
+No test renders the chart. The room for a passage's name is compared with widths that were measured
+in one font, for Latin, Greek and Cyrillic place names. Nothing checks that the other text fits.

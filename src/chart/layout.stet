@@ -41,8 +41,14 @@ pub fn band_top(row: Int) -> Int { first_band_top + row * (band_height + gap_hei
 
 pub fn px(x: F64) -> Text { x.to_fixed(1) }
 
+// Letters of other alphabets may be as wide as capitals. Those that take two columns have room.
+fn is_wide_letter(c: Char) -> Bool {
+  if Int(c) < 128 { return c is 'A'..='Z' | 'm' | 'w' }
+  unicode.is_letter(c) and unicode.char_width(c) == 1
+}
+
 // An estimate that errs on the wide side, since the viewer chooses the font.
 pub fn text_width(text: Str, font_size: Int) -> Int {
-  wide_letters = text.bytes.count(byte => byte is 'A'..='Z' | 'm' | 'w')
+  wide_letters = text.char_list().count(c => is_wide_letter(c))
   (unicode.display_width(text) * 52 + wide_letters * 32) * font_size / 100
 }
