@@ -45,3 +45,4 @@
 - A line ends with LF or CR LF. Any other line break inside one, such as a lone CR, is a mistake.
 - `title` is optional. A voyage whose longest stays would take it past the year 9999 is refused.
 - The chart is never saved over the voyage's file, whether that's named or is given by `< FILE`.
+  The file behind a pipe can't be known, so `cat plan | sailing-seasons -o plan` does replace it.

@@ -35,7 +35,8 @@ be reached. It exits with 2 for a mistake in the input, and with 3 if the chart 
   its month's score, and a row shows its average.
 - `avoid` is a forbidden season, with both of its ends. A month with no day counts whole, and the
   name is optional. A passage can have any number of them, each on its own line. No day from
-  departure to arrival falls in one.
+  departure to arrival falls in one. A name that looks like a second season is refused, so put a
+  remark about other months after a `#`.
 
 ## Reading the chart
 
@@ -68,8 +69,9 @@ chart. These are only tested:
 - **The days on which a passage that can't be reached was ready,** against that model.
 - **Reading the file.** Generated voyages read back as they were written, and a sample's words are
   spoiled one at a time, and its lines repeated and misplaced, to see that each mistake is reported.
+  A loosely written season that runs on from a name has to be reported, or else avoided.
 - **The command:** that it charts the planner's answer for the file that it's given, its exit codes,
-  and that it doesn't crash.
+  that it doesn't save over the voyage, and that it doesn't crash.
 
 No test renders the chart. The room for a passage's name is compared with widths that were measured
 in one font, for Latin, Greek and Cyrillic place names. Nothing checks that the other text fits.
