@@ -1,48 +1,50 @@
 # Notes
 
 ## Open questions about the spec
-- **What is a stay "in whole weeks", when a passage isn't?** A stay here is an exact number of weeks
-  from the day of arrival, so a boat that arrives on a Thursday leaves on a Thursday. Fixed calendar
-  weeks would have meant rounding a stay, and a rounded stay can overrun a visa.
-- **Which month's score does a passage get, if it spans two?** Each day of sailing earns its own
-  month's score, so a long passage counts for more than a short one.
-- **Is the day of arrival a day of the passage?** For forbidden seasons it is, which is the safer
-  reading. It earns no score.
-- **Whose season ends a slip?** A late departure can cost a later passage its season, or overrun
-  the stay. So the chart gives both the slip that the whole voyage can absorb, and the last day to
-  leave in this passage's own season.
-- **May a name mention one month?** `avoid Jan to Feb: gales, Jul: fog` keeps `Jul: fog` as part of
-  the name, and July isn't avoided. The same goes for `Jun to Nvo`, where only one month can be
-  read. Refusing those would also turn away `Cape May gales` and `ice off Jan Mayen`.
+- **Which spellings count as a date in a name?** The ticket only shows `2027-12-20`. A date that
+  slips through is a promise that's never kept, so `2027/12/20`, `20.12.2027`, `20/12/27`, `20 Dec`
+  and `December 20th` count too, even if there's no such day. That also turns away `4 July party`.
+  A month or a year alone doesn't count, and nor does `Christmas`.
 
 ## Rules that must always hold
 1. We're never at sea in a season that we refused, even one that wraps around the new year.
 2. Every stay is a whole number of weeks, from its minimum to its maximum.
-3. No other itinerary that keeps those two rules has a better total score.
-4. We're only told that there's no itinerary if there is none, and the chart then names the first
-   passage that can't be reached.
-5. If we leave late by no more than the slip shown, we can still finish in the same seasons and
-   within our stays. One week more, and we can't.
-6. The chart shows the itinerary that was found, over the right months.
-7. A mistake in our file is reported, and never skipped or guessed at.
+3. An itinerary meets every date that we gave. No date bends a season or a stay.
+4. No other itinerary that keeps those three rules has a better total score.
+5. We're only told that there's no itinerary if there is none, and we're then told the first passage
+   that no itinerary can sail, meeting its dates and all earlier ones.
+6. If we leave late by no more than the slip shown, we can still finish in the same seasons, within
+   our stays and meeting every date. One week more, and we can't.
+7. The chart shows the itinerary that was found, over the right months.
+8. The list and the chart always tell the same plan.
+9. A mistake in our file is reported, and never skipped or guessed at.
 
 ## Other rules
 - Among itineraries with the same total, every departure is the earliest. A better total always
   wins, however small the gain and however long the wait that the stays allow.
-- Each slip supposes that the earlier passages left as planned, and ignores the score. If a season
-  and the stay end it in the same week, the chart names the season, and of several seasons, the
-  earliest passage's.
+- The day of arrival earns no score.
+- Each slip supposes that the earlier passages left as planned, and ignores the score. It's blamed
+  on the first passage that one more week would make miss its season or a `by` date (its season
+  first, then its dates in the file's order), or else on the stay.
 - With no itinerary, the chart threads the best one as far as it goes, with no slips. It marks each
   day on which any itinerary would be ready for the passage that can't be reached. If those skip
   some weeks, the words say in how many weeks we'd be ready.
+- If some of those days are safe, we're given the one whose worst miss of that passage's dates is
+  the fewest days, and the earliest on a tie. The best itinerary so far needn't lead to that day.
+- The total without the dates is given even when they cost nothing.
 - A season that ends on `Feb 28` leaves February 29 open. One that ends on `Feb` or `Feb 29` doesn't.
 - A season's name that mentions two months is refused as a second season, unless they differ and the
   season has all of the months from one to the other, as in `Nov to Mar: gales, worst Dec to Jan`.
-  So is one with `to`, a month and a colon, and a passage's name with `avoid` and then two months.
+  So is one with `to`, a month and a colon, and a passage's or a date's name with `avoid` and then
+  two months.
+- A date's name can't hold another date. A title, or a passage's or a season's name, can, unless it
+  comes straight after `leave` or `arrive` and then `from` or `by`.
 - The months run from the start to two months past the last thing that's planned, and at least a
-  year. A last departure beyond them is given in words alone.
+  year. Dates add no months. A date or a last departure outside them is given in words alone.
+- Nothing on the chart overlaps or is cut off, however many dates a passage has.
 - A comment is a line that begins with `#`, or what follows a `#` that stands alone.
 - A line ends with LF or CR LF. Any other line break inside one, such as a lone CR, is a mistake.
 - `title` is optional. A voyage whose longest stays would take it past the year 9999 is refused.
-- The chart is never saved over the voyage's file, whether that's named or is given by `< FILE`.
-  The file behind a pipe can't be known, so `cat plan | sailing-seasons -o plan` does replace it.
+- The chart or the list is never saved over the voyage's file, whether that's named or is given by
+  `< FILE`. The file behind a pipe can't be known, so `cat plan | sailing-seasons -o plan` does
+  replace it.

@@ -36,7 +36,8 @@ be reached. It exits with 2 for a mistake in the input, and with 3 if the chart 
 - `avoid` is a forbidden season, with both of its ends. A month with no day counts whole, and the
   name is optional. A passage can have any number of them, each on its own line. No day from
   departure to arrival falls in one. A name that looks like a second season is refused, so put a
-  remark about other months after a `#`.
+  remark about other months after a `#`. A lone month in a season's name isn't avoided:
+  `avoid Jan to Feb: gales, Jul: fog` leaves July open.
 
 ## Reading the chart
 
