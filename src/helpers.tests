@@ -1,5 +1,6 @@
 // Short ways to write the values that tests need.
 import time
+import ./promise { Bound, Event, Promise }
 import ./season { MonthDay, Season }
 import ./voyage { Passage, SailingDays, Score, Stay, Voyage, Weeks }
 
@@ -17,14 +18,19 @@ fn day_of_year(text: Str) -> MonthDay {
   MonthDay { month: parsed.month, day: parsed.day }
 }
 
+pub fn promised(event: Event, bound: Bound, text: Str, name: Str = "") -> Promise {
+  Promise { event, bound, day: day(text), name }
+}
+
 pub fn passage(
   min_weeks: Weeks,
   max_weeks: Weeks,
   days: SailingDays,
   scores: [Score; 12] = [5; 12],
   forbidden: [Season] = [],
+  promises: [Promise] = [],
 ) -> Passage {
-  Passage { name: "A to B", stay: Stay { min_weeks, max_weeks }, days, scores, forbidden }
+  Passage { name: "A to B", stay: Stay { min_weeks, max_weeks }, days, scores, forbidden, promises }
 }
 
 pub fn voyage_from(start: Str, passages: [Passage]) -> Voyage {

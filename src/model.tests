@@ -3,12 +3,14 @@
 import random
 import time
 import ./helpers { date }
+import ./promise { Bound, Event, Promise }
 import ./season { MonthDay, Season }
 import ./slip { Slip }
 import ./voyage { Passage, Score, Stay, Voyage }
 
-// Draws a voyage of up to four passages, with few scores so that ties are common.
-pub fn random_voyage(edit rng: random.Rng) -> Voyage {
+// Draws a voyage of up to four passages, with few scores so that ties are common. Each
+// passage has up to `most_dates` dates, near the days of some way to sail that keeps the stays.
+pub fn random_voyage(edit rng: random.Rng, most_dates: Int = 0) -> Voyage {
   var passages = List<Passage>()
   for number in 1..=1 + rng.below(4) {
     var scores: [Score; 12] = [0; 12], forbidden = List<Season>()
@@ -20,12 +22,22 @@ pub fn random_voyage(edit rng: random.Rng) -> Voyage {
     passages.push(Passage { name: "Leg {number}", stay, days, scores, forbidden })
   }
 
-  Voyage { title: "Test", start: after(date("2027-09-01"), rng.below(366)), passages }
+  start = after(date("2027-09-01"), rng.below(366))
+  if most_dates > 0 {
+    var arrival: Int = start.day_number()
+    for edit passage in passages {
+      departure = arrival + 7 * rng.between(passage.stay.min_weeks, passage.stay.max_weeks)
+      arrival = departure + passage.days
+      passage.promises = random_promises(edit rng, most_dates, departure, arrival, worst_miss: 12)
+    }
+  }
+
+  Voyage { title: "Test", start, passages }
 }
 
 // Draws a voyage of up to twelve passages, whose stays vary by up to a year, and a legal itinerary
 // for it. Most stays are near their minimums, so that a delay carries a long way down the voyage.
-pub fn long_voyage(edit rng: random.Rng) -> (Voyage, List<Int>) {
+pub fn long_voyage(edit rng: random.Rng, most_dates: Int = 0) -> (Voyage, List<Int>) {
   start = after(date("2027-09-01"), rng.below(366))
   var passages = List<Passage>(), departures = List<Int>(), arrival: Int = start.day_number()
   for number in 1..=rng.between(3, 12) {
@@ -43,11 +55,31 @@ pub fn long_voyage(edit rng: random.Rng) -> (Voyage, List<Int>) {
       if is_clear(days_of(season), departure, arrival) { forbidden.push(season) }
     }
 
-    passages.push(Passage { name: "Leg {number}", stay, days, scores, forbidden })
+    promises = random_promises(edit rng, most_dates, departure, arrival, worst_miss: 0)
+    passages.push(Passage { name: "Leg {number}", stay, days, scores, forbidden, promises })
     departures.push(departure)
   }
 
   (Voyage { title: "Test", start, passages }, departures)
+}
+
+// Draws dates that this sailing meets, often by less than two weeks, or misses by up to
+// `worst_miss`.
+fn random_promises(
+  edit rng: random.Rng,
+  most: Int,
+  departure: Int,
+  arrival: Int,
+  worst_miss: Int,
+) -> List<Promise> {
+  if most == 0 or rng.below(3) == 0 { return [] }
+  List.filled_by(rng.between(1, most), _ => {
+    (event, bound) = (Event.all[rng.below(2)], Bound.all[rng.below(2)])
+    room = rng.below([14, 14, 90, 500][rng.below(4)]) - rng.below(worst_miss + 1)
+    near = if event == :leave { departure } else { arrival }
+    day = if bound == :latest { near + room } else { near - room }
+    Promise { event, bound, day, name: ["", "canal booking", "family flies in"][rng.below(3)] }
+  })
 }
 
 // Half of them are short enough to fall between two weekly departures.
@@ -99,6 +131,21 @@ pub fn Model.is_open(self, index: Int, first: Int, last: Int) -> Bool {
   is_clear(@forbidden[index], first, last)
 }
 
+// Returns the days by which a sailing misses each of the passage's dates, which is 0 if it's met.
+pub fn Model.misses(self, index: Int, departure: Int) -> List<Int> {
+  passage = @voyage.passages[index]
+  passage.promises.map(promise => {
+    day = departure + if promise.event == :arrive { passage.days } else { 0 }
+    is_met = day == promise.day or (day > promise.day) == (promise.bound == :earliest)
+    if is_met { 0 } else { (day - promise.day).abs() }
+  })
+}
+
+fn Model.can_sail(self, index: Int, departure: Int) -> Bool {
+  @is_open(index, departure, departure + @voyage.passages[index].days)
+    and @misses(index, departure).sum() == 0
+}
+
 // Returns the names of the passage's seasons that have a day from `first` to `last`, once each.
 pub fn Model.season_names(self, index: Int, first: Int, last: Int) -> List<Text> {
   met = @voyage.passages[index].forbidden.filter(
@@ -122,7 +169,7 @@ pub fn Model.itineraries(self, count: Int) -> List<List<Int>> {
 
     for weeks in passage.stay.min_weeks..=passage.stay.max_weeks {
       departure = arrival + 7 * weeks
-      if @is_open(index, departure, departure + passage.days) { longer.push(earlier + [departure]) }
+      if @can_sail(index, departure) { longer.push(earlier + [departure]) }
     }
   }
 
@@ -136,9 +183,7 @@ pub fn Model.ready_days(self, index: Int) -> List<Int> {
     [@voyage.start.day_number()]
   } else {
     days = @voyage.passages[index - 1].days
-    @ready_days(index - 1)
-      .filter(day => @is_open(index - 1, day, day + days))
-      .map(day => day + days)
+    @ready_days(index - 1).filter(day => @can_sail(index - 1, day)).map(day => day + days)
   }
 
   stay = @voyage.passages[index].stay

@@ -4,12 +4,14 @@ part proofs/planner
 
 import time
 import ./voyage {
-  Passage, Voyage, arrival_before, is_allowed_stay, is_legal, is_safe, passage_score, total_score,
+  Passage, Voyage, arrival_before, is_allowed_stay, is_allowed_departure, is_legal, passage_score,
+  total_score,
 }
 import ./windows
 
 // There's a departure day for each passage, up to the first one that can't be reached. `refused`
-// has every day on which the stays would let that one leave, and each meets a forbidden season.
+// has every day on which the stays would let that one leave, and each meets a forbidden season or
+// misses a date.
 pub data Itinerary { departures: List<Int>, total: Int, refused: List<Int> = [] }
 
 // The best total score so far, and the week of arrival in the port before that led to it.
@@ -28,7 +30,7 @@ fn Port.best_weeks(self, passage: Passage) -> List<Int> {
   windows.best_positions(@arrivals.map(arrival => rank(arrival)), spare_weeks)
 }
 
-// Returns the days on which the passage could leave this port, if it had no forbidden seasons.
+// Returns the days on which the passage could leave this port, if it had no seasons or dates.
 fn Port.ready_days(self, passage: Passage) -> List<Int> {
   var days = List<Int>()
   for week, previous_week in @best_weeks(passage) {
@@ -53,7 +55,9 @@ fn Port.sail(self, passage: Passage) -> Port {
     invariant every done, arrival in arrivals { is_best_arrival(self, passage, done, arrival) }
 
     departure = first_departure + 7 * week
-    if @arrivals[previous_week] is some(previous) and passage.can_leave_on(departure) {
+    if @arrivals[previous_week] is some(previous)
+        and passage.is_on_time(departure)
+        and passage.can_leave_on(departure) {
       arrivals.push(Arrival { total: previous.total + passage.score(departure), previous_week })
     } else {
       arrivals.push(none)
@@ -112,7 +116,7 @@ fn departures_to(voyage: Voyage, ports: [Port], last_week: Int) -> List<Int> {
         departures[later - 1] + voyage.passages[later - 1].days
       }
 
-      is_safe(passage, departures[later])
+      is_allowed_departure(passage, departures[later])
         and is_allowed_stay(passage.stay, departures[later] - arrived)
         and is_link(ports[later], passage, ports[later + 1], arrived, departures[later])
     }

@@ -1,6 +1,7 @@
 import random
-import ./helpers { between, day, passage, voyage_from }
+import ./helpers { between, day, passage, promised, voyage_from }
 import ./model { Model, long_voyage, random_voyage }
+import ./promise { Bound, Event, Promise }
 
 test "waits in port for a better month" {
   spring = passage(0, 20, days: 10, scores: [1, 1, 9, 1, 1, 1, 1, 1, 1, 1, 1, 1])
@@ -30,9 +31,40 @@ test "stops at the first passage that can't be reached" {
   expect best_itinerary(voyage_from("2027-01-01", [closed, open])).departures.is_empty()
 }
 
+test "a date allows its own day, and not the next one beyond it" {
+  (event, bound, met, missed) = each(
+    (Event.leave, Bound.earliest, "2027-01-01", "2027-01-02"),
+    (Event.leave, Bound.latest, "2027-01-01", "2026-12-31"),
+    (Event.arrive, Bound.earliest, "2027-01-11", "2027-01-12"),
+    (Event.arrive, Bound.latest, "2027-01-11", "2027-01-10"),
+  )
+  expect [met, missed].map(text => {
+    fixed = passage(0, 0, days: 10, promises: [promised(event, bound, text)])
+    best_itinerary(voyage_from("2027-01-01", [fixed])).departures.size
+  }) == [1, 0]
+}
+
+test "a later passage's date moves an earlier departure out of its best month" {
+  spring = passage(0, 20, days: 10, scores: [1, 2, 9, 1, 1, 1, 1, 1, 1, 1, 1, 1])
+  booked = passage(1, 1, days: 1, promises: [promised(:arrive, :latest, "2027-02-20")])
+  expect best_itinerary(voyage_from("2027-01-04", [spring, booked]))
+    == Itinerary { departures: [day("2027-02-01"), day("2027-02-18")], total: 25 }
+}
+
+test "no date bends a season, a stay or another date" {
+  promises: List<Promise> = each(
+    [promised(:leave, :latest, "2027-01-31")],
+    [promised(:leave, :earliest, "2027-03-13")],
+    [promised(:arrive, :earliest, "9999-12-31")],
+    [promised(:leave, :earliest, "2027-02-20"), promised(:leave, :latest, "2027-02-19")],
+  )
+  leg = passage(0, 10, days: 3, forbidden: [between("01-01", "01-31")], promises: promises)
+  expect best_itinerary(voyage_from("2027-01-01", [leg])).departures.is_empty()
+}
+
 test "agrees with trying every itinerary" (seed: u64) {
   var rng = random.new(seed)
-  drawn = random_voyage(edit rng)
+  drawn = random_voyage(edit rng, most_dates: each(0, 4))
   slow = Model(drawn)
   found = best_itinerary(drawn)
   reached = found.departures.size
@@ -51,7 +83,7 @@ test "agrees with trying every itinerary" (seed: u64) {
 
 test "the refused days are all those on which the blocked passage was ready" (seed: u64) {
   var rng = random.new(seed)
-  drawn = random_voyage(edit rng)
+  drawn = random_voyage(edit rng, most_dates: each(0, 4))
   found = best_itinerary(drawn)
   blocked = found.departures.size
   if blocked == drawn.passages.size {
@@ -61,13 +93,14 @@ test "the refused days are all those on which the blocked passage was ready" (se
 
   var fearless = drawn
   fearless.passages[blocked].forbidden.clear()
+  fearless.passages[blocked].promises.clear()
   ready = Model(fearless).itineraries(blocked + 1).map(departures => departures[blocked])
   expect found.refused == Set.of(ready).keys().sorted()
 }
 
 test "a long voyage's refused days are all those on which it was ready" (seed: u64) {
   var rng = random.new(seed)
-  var drawn = long_voyage(edit rng).0
+  var drawn = long_voyage(edit rng, most_dates: each(0, 4)).0
   blocked = rng.below(drawn.passages.size)
   drawn.passages[blocked].forbidden.push(between("01-01", "12-31"))
   found = best_itinerary(drawn)

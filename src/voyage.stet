@@ -1,5 +1,6 @@
 // A voyage, its passages, and the rules for sailing them. A day is its `time.DayNumber`.
 import time
+import ./promise { Promise, is_kept }
 import ./season { Season, is_in_season }
 
 pub const last_day = 2_932_896  // December 31, 9999, where the calendar ends.
@@ -17,6 +18,7 @@ pub data Passage {
   days: SailingDays,
   scores: [Score; 12],  // January first
   forbidden: List<Season>,
+  promises: List<Promise> = [],  // in the file's order
 }
 
 // The first stay begins on `start`.
@@ -49,6 +51,14 @@ pub spec fn is_safe(passage: Passage, departure: Int) -> Bool {
   every day in departure..=departure + passage.days { not is_forbidden(passage, day) }
 }
 
+pub spec fn meets_dates(passage: Passage, departure: Int) -> Bool {
+  every promise in passage.promises { is_kept(promise, departure, departure + passage.days) }
+}
+
+pub spec fn is_allowed_departure(passage: Passage, departure: Int) -> Bool {
+  is_safe(passage, departure) and meets_dates(passage, departure)
+}
+
 pub spec fn day_score(passage: Passage, day: Int) -> Int {
   passage.scores[time.date_of_epoch_day(day).month - 1]
 }
@@ -77,6 +87,12 @@ pub fn Passage.can_leave_on(self, departure: time.DayNumber) -> Bool {
   true
 }
 
+pub fn Passage.is_on_time(self, departure: time.DayNumber) -> Bool {
+  claim result == meets_dates(self, departure)
+
+  @promises.all(promise => promise.margin(departure, departure + @days) >= 0)
+}
+
 pub fn Passage.score(self, departure: time.DayNumber) -> Int {
   claim result == passage_score(self, departure)
 
@@ -101,11 +117,12 @@ pub spec fn is_allowed_stay(stay: Stay, days: Int) -> Bool {
   days % 7 == 0 and 7 * stay.min_weeks <= days <= 7 * stay.max_weeks
 }
 
-// These departures, for all of the passages or just the first few, keep every stay and season.
+// These departures, for all of the passages or just the first few, keep every stay, season and
+// date.
 pub spec fn is_legal(voyage: Voyage, departures: [Int]) -> Bool {
   departures.size <= voyage.passages.size and every index, departure in departures {
     passage = voyage.passages[index]
-    is_safe(passage, departure)
+    is_allowed_departure(passage, departure)
       and is_allowed_stay(passage.stay, departure - arrival_before(voyage, departures, index))
   }
 }

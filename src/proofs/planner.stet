@@ -7,7 +7,7 @@ spec fn is_best_arrival(before: Port, passage: Passage, week: Int, arrival: Arri
   departure = before.first_day + 7 * (passage.stay.min_weeks + week)
   earliest = week - (passage.stay.max_weeks - passage.stay.min_weeks)
   is_reached = if arrival is some(found) {
-    is_safe(passage, departure)
+    is_allowed_departure(passage, departure)
       and 0 <= found.previous_week < before.arrivals.size
       and earliest <= found.previous_week <= week
       and before.arrivals[found.previous_week] is some(previous)
@@ -20,7 +20,9 @@ spec fn is_best_arrival(before: Port, passage: Passage, week: Int, arrival: Arri
   }
 
   is_reached and every other_week, other in before.arrivals {
-    if earliest <= other_week <= week and other is some(rival) and is_safe(passage, departure) {
+    if earliest <= other_week <= week
+        and other is some(rival)
+        and is_allowed_departure(passage, departure) {
       rank(arrival) >= rival.total + passage_score(passage, departure)
     }
   }
@@ -76,7 +78,7 @@ proof fn next_port_matches(
   departure: Int,
 ) {
   require follows(before, passage, after), arrives(before, day, total)
-  require is_safe(passage, departure), is_allowed_stay(passage.stay, departure - day)
+  require is_allowed_departure(passage, departure), is_allowed_stay(passage.stay, departure - day)
   claim arrives(after, departure + passage.days, total + passage_score(passage, departure))
 }
 
@@ -165,7 +167,7 @@ proof fn no_crossing(
   total: Int,
 ) {
   require follows(before, passage, after), is_link(before, passage, after, arrived, departure)
-  require arrives(before, rival_arrived, total), is_safe(passage, rival_departure)
+  require arrives(before, rival_arrived, total), is_allowed_departure(passage, rival_departure)
   require is_allowed_stay(passage.stay, rival_departure - rival_arrived),
     departure <= rival_departure
   require not arrives(

@@ -1,0 +1,36 @@
+// The dates that we've promised, such as to arrive by a certain day.
+import time
+
+pub type Event = leave | arrive
+
+// Both of these allow the day itself.
+pub table Bound | word: Str {
+  earliest      | "from"
+  latest        | "by"
+}
+
+pub data Promise { event: Event, bound: Bound, day: time.DayNumber, name: Text = "" }
+
+pub spec fn is_kept(promise: Promise, departure: Int, arrival: Int) -> Bool {
+  match (promise.event, promise.bound) {
+    (:leave, :earliest) => departure >= promise.day
+    (:leave, :latest) => departure <= promise.day
+    (:arrive, :earliest) => arrival >= promise.day
+    (:arrive, :latest) => arrival <= promise.day
+  }
+}
+
+// Returns the days that a sailing has to spare, which are negative if it misses the date.
+pub fn Promise.margin(self, departure: Int, arrival: Int) -> Int {
+  claim (result >= 0) == is_kept(self, departure, arrival)
+
+  day = match @event {
+    :leave => departure
+    :arrive => arrival
+  }
+
+  match @bound {
+    :earliest => day - @day
+    :latest => @day - day
+  }
+}
