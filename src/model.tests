@@ -5,7 +5,7 @@ import time
 import ./helpers { date }
 import ./promise { Bound, Event, Promise }
 import ./season { MonthDay, Season }
-import ./slip { Slip }
+import ./slip { Limit, Slip }
 import ./voyage { Passage, Score, Stay, Voyage }
 
 // Draws a voyage of up to four passages, with few scores so that ties are common. Each
@@ -223,13 +223,17 @@ pub fn Model.last_departure(self, index: Int, planned: Int) -> Int? {
   panic("every season comes round")
 }
 
-// Leaves on this day, and then tries every stay in every later port. Returns the first passage that
-// none of those ways can sail by its deadline.
-fn Model.first_missed(self, deadlines: [Int?], delayed: Int, departure: Int) -> Int? {
+// Leaves on this day, and then tries every stay in every later port. Returns the first season or
+// date that none of those ways can keep.
+fn Model.first_missed(self, deadlines: [Int?], delayed: Int, departure: Int) -> Limit? {
   var departures = Set.of([departure])
   for index in delayed..deadlines.size {
     if deadlines[index] is some(last) { departures.retain(day => day <= last) }
-    if departures.is_empty() { return index }
+    if departures.is_empty() { return :season_of(index) }
+    for date, promise in @voyage.passages[index].promises {
+      if promise.bound == :latest { departures.retain(day => @misses(index, day)[date] == 0) }
+      if departures.is_empty() { return :date_of(index, date) }
+    }
 
     next = @voyage.passages.get(index + 1) else break
     var later = Set<Int>()
@@ -254,7 +258,7 @@ pub fn Model.slips(self, planned: [Int]) -> List<Slip> {
     while slips.size == index {
       later = planned[index] + 7 * (weeks + 1)
       if @first_missed(deadlines, index, later) is some(missed) {
-        slips.push(Slip { weeks, limit: :season_of(missed) })
+        slips.push(Slip { weeks, limit: missed })
       } else if later - arrival > 7 * passage.stay.max_weeks {
         slips.push(Slip { weeks, limit: :longest_stay })
       }

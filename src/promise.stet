@@ -11,6 +11,9 @@ pub table Bound | word: Str {
 
 pub data Promise { event: Event, bound: Bound, day: time.DayNumber, name: Text = "" }
 
+// Returns the words that come before the day, such as "arrive by".
+pub fn Promise.kind(self) -> Text { "{@event.name} {@bound.word}" }
+
 pub spec fn is_kept(promise: Promise, departure: Int, arrival: Int) -> Bool {
   match (promise.event, promise.bound) {
     (:leave, :earliest) => departure >= promise.day

@@ -1,13 +1,16 @@
-// How late each departure of an itinerary can be, without waiting for another season.
+// How late each departure of an itinerary can be, without waiting for another season or missing a
+// date.
 part proofs/slip
 
+import ./promise { is_kept }
 import ./voyage {
   Passage, Voyage, arrival_before, ends_in_calendar, is_forbidden, is_legal, is_safe, last_day,
+  meets_dates,
 }
 
-// What a longer delay would break: the stay's maximum, or the season of the passage at this index,
-// which is the delayed one or a later one.
-pub type Limit = longest_stay | season_of(Int)
+// What a longer delay would break: the stay's maximum, or a season or a date of the passage at this
+// index, which is the delayed one or a later one. `date` is an index into that passage's promises.
+pub type Limit = longest_stay | season_of(Int) | date_of(passage: Int, date: Int)
 
 // Earlier passages leave as planned. Later stays may shrink to their minimums to make up the time.
 pub data Slip { weeks: Int, limit: Limit }
@@ -17,13 +20,14 @@ pub spec fn is_open(passage: Passage, first: Int, last: Int) -> Bool {
   every day in first..=min(last, last_day) { not is_forbidden(passage, day) }
 }
 
-// Leaving up to this many weeks late neither overruns the stay nor meets a forbidden day.
+// Leaving up to this many weeks late doesn't overrun the stay, meet a forbidden day or miss a date.
 pub spec fn can_slip(voyage: Voyage, departures: [Int], index: Int, weeks: Int) -> Bool {
   if not 0 <= index < min(departures.size, voyage.passages.size) { return false }
   passage = voyage.passages[index]
   latest = departures[index] + 7 * weeks
   latest - arrival_before(voyage, departures, index) <= 7 * passage.stay.max_weeks
     and is_open(passage, departures[index], latest + passage.days)
+    and meets_dates(passage, latest)
 }
 
 // The passage can leave on either day, and no forbidden season lies between the two sailings.
@@ -34,7 +38,7 @@ pub spec fn is_same_season(passage: Passage, planned: Int, actual: Int) -> Bool 
 }
 
 // `actual` keeps to the plan until this passage, leaves this many weeks late, and still finishes
-// the voyage within its stays and in the planned seasons.
+// the voyage within its stays and dates, and in the planned seasons.
 pub spec fn finishes_late(
   voyage: Voyage,
   planned: [Int],
@@ -84,15 +88,31 @@ pub spec fn is_longest(voyage: Voyage, planned: [Int], index: Int, most_weeks: I
   }
 }
 
-// Catching up from one week more than the slip, the first passage to miss its season is the one
-// that's blamed. The stay is only blamed if none does, and the stay would be too long.
+// `date` is the first of the passage's dates that it would miss by leaving on this day.
+pub spec fn is_first_missed_date(passage: Passage, departure: Int, date: Int) -> Bool {
+  arrival = departure + passage.days
+  0 <= date < passage.promises.size
+    and not is_kept(passage.promises[date], departure, arrival)
+    and every earlier in 0..date { is_kept(passage.promises[earlier], departure, arrival) }
+}
+
+// Catching up from one week more than the slip, the first passage to miss its season or a date is
+// the one that's blamed, and a date only if it keeps its season. The stay is only blamed if none
+// misses either, and the stay would be too long.
 pub spec fn blames_rightly(voyage: Voyage, planned: [Int], index: Int, slip: Slip) -> Bool {
   if not 0 <= index < planned.size <= voyage.passages.size { return false }
   late = catching_up(voyage, planned, index, slip.weeks + 1)
-  first_missed = range_list(0, planned.size)
-    .find_where(at => not is_same_season(voyage.passages[at], planned[at], late[at]))
+  first_missed = range_list(0, planned.size).find_where(at => {
+    passage = voyage.passages[at]
+    not (is_same_season(passage, planned[at], late[at]) and meets_dates(passage, late[at]))
+  })
+
   match slip.limit {
     :season_of(blamed) => first_missed == blamed
+      and not is_same_season(voyage.passages[blamed], planned[blamed], late[blamed])
+    :date_of(blamed, date) => first_missed == blamed
+      and is_same_season(voyage.passages[blamed], planned[blamed], late[blamed])
+      and is_first_missed_date(voyage.passages[blamed], late[blamed], date)
     :longest_stay => first_missed is none
       and late[index] - arrival_before(voyage, planned, index)
         > 7 * voyage.passages[index].stay.max_weeks
@@ -127,6 +147,19 @@ fn tighter(nearer: Slip?, further: Slip?) -> Slip? {
   }
 }
 
+// Returns the slip that the passage's own season and dates allow, or none if they allow any.
+fn own_slip(passage: Passage, departure: Int, index: Int) -> Slip? {
+  var slip = last_departure(passage, departure)
+    .map(last => Slip { weeks: (last - departure) / 7, limit: :season_of(index) })
+  for date, promise in passage.promises {
+    if promise.bound == :earliest { continue }
+    weeks = promise.margin(departure, departure + passage.days) / 7
+    slip = tighter(slip, Slip { weeks, limit: :date_of(index, date) })
+  }
+
+  slip
+}
+
 // Returns the slip of each departure of a complete itinerary.
 pub fn slips(voyage: Voyage, departures: [Int]) -> List<Slip> {
   require departures.size == voyage.passages.size
@@ -149,7 +182,7 @@ pub fn slips(voyage: Voyage, departures: [Int]) -> List<Slip> {
   }
 
   var last_first = List<Slip>()
-  var onward: Slip? = none  // How late the later passages' seasons allow this one to arrive.
+  var onward: Slip? = none  // How late the later passages allow this one to arrive.
   for index, passage in reverse voyage.passages {
     invariant last_first.size == departures.size - index
     invariant if is_legal(voyage, departures) {
@@ -165,15 +198,13 @@ pub fn slips(voyage: Voyage, departures: [Int]) -> List<Slip> {
 
     departure = departures[index]
     stayed = voyage.stay_weeks(departures, index)
-    own = last_departure(passage, departure)
-      .map(last => Slip { weeks: (last - departure) / 7, limit: :season_of(index) })
-    by_seasons = tighter(own, onward)
+    by_passages = tighter(own_slip(passage, departure, index), onward)
     by_stay = Slip { weeks: passage.stay.max_weeks - stayed, limit: :longest_stay }
     last_first.push(
-      if by_seasons is some(slip) and slip.weeks <= by_stay.weeks { slip } else { by_stay }
+      if by_passages is some(slip) and slip.weeks <= by_stay.weeks { slip } else { by_stay }
     )
     onward =
-      by_seasons.map(slip => Slip { ..slip, weeks: slip.weeks + stayed - passage.stay.min_weeks })
+      by_passages.map(slip => Slip { ..slip, weeks: slip.weeks + stayed - passage.stay.min_weeks })
   }
 
   last_first.reversed()

@@ -1,5 +1,5 @@
 import random
-import ./helpers { between, day, passage, voyage_from }
+import ./helpers { between, day, passage, promised, voyage_from }
 import ./model { Model, long_voyage, random_voyage }
 import ./planner
 
@@ -49,6 +49,31 @@ test "when two limits fall in the same week, a season is blamed, and the nearer 
     == Slip { weeks: 3, limit: :season_of(1) }
 }
 
+test "a `by` date ends a slip, here or further on, and a `from` date doesn't" {
+  dates = [promised(:leave, :earliest, "2027-01-01"), promised(:arrive, :latest, "2027-02-11")]
+  both = voyage_from("2027-01-01", [passage(0, 40, days: 7), passage(1, 40, 7, promises: dates)])
+  expect slips(both, [day("2027-01-01"), day("2027-01-22")])
+    == [2, 1].map(weeks => Slip { weeks, limit: :date_of(1, 1) })
+}
+
+test "in the same week, a season is blamed before the dates, and those in the file's order" {
+  dates = [promised(:leave, :latest, "2027-01-28"), promised(:leave, :latest, "2027-01-22")]
+  closing = [between("02-05", "06-30")]
+  departures = [day("2027-01-01"), day("2027-01-08")]
+  slip_of = [
+    [passage(0, 3, 7, forbidden: closing, promises: dates), passage(0, 9, 7)],
+    [passage(0, 3, 7, promises: dates), passage(0, 9, 7, forbidden: [between("02-06", "06-30")])],
+  ].map(passages => slips(voyage_from("2027-01-01", passages), departures)[0])
+  expect slip_of
+    == [Slip { weeks: 3, limit: :season_of(0) }, Slip { weeks: 3, limit: :date_of(0, 0) }]
+}
+
+test "the last departure ignores dates" {
+  booked = [promised(:leave, :latest, "2027-04-01")]
+  crossing = passage(0, 0, days: 10, forbidden: [between("11-01", "03-31")], promises: booked)
+  expect last_departure(crossing, day("2027-04-01")) == day("2027-10-21")
+}
+
 test "a slip doesn't jump over a season of one day" {
   hop = passage(0, 9, days: 1, forbidden: [between("01-12", "01-12")])
   expect slips(voyage_from("2027-01-01", [hop]), [day("2027-01-01")])[0].weeks == 1
@@ -58,7 +83,7 @@ test "every delay within the slip can be sailed in the same seasons, and no long
   seed: u64,
 ) {
   var rng = random.new(seed)
-  drawn = random_voyage(edit rng)
+  drawn = random_voyage(edit rng, most_dates: each(0, 4))
   planned = planner.best_itinerary(drawn).departures
   if planned.size < drawn.passages.size { return }
 
@@ -82,6 +107,6 @@ test "every delay within the slip can be sailed in the same seasons, and no long
 
 test "a long voyage's slips, and what ends them, agree with trying every delay" (seed: u64) {
   var rng = random.new(seed)
-  (drawn, planned) = long_voyage(edit rng)
+  (drawn, planned) = long_voyage(edit rng, most_dates: each(0, 4))
   expect slips(drawn, planned) == Model(drawn).slips(planned)
 }

@@ -2,6 +2,7 @@
 import markup
 import time
 import ../planner { Itinerary }
+import ../promise { Promise }
 import ../slip { Slip, last_departure }
 import ../voyage { Passage, Voyage }
 import ./layout { band_top, margin, text_width }
@@ -18,6 +19,8 @@ fn date_text(day: Int) -> Text {
   date = time.Date.from_day_number(day)
   "{date.day} {month_name(date.month)} {date.year}"
 }
+
+fn promise_text(promise: Promise) -> Text { "{promise.kind()} {date_text(promise.day)}" }
 
 fn average(total: Int, days: Int) -> Text { (F64(total) / F64(days)).to_fixed(1) }
 
@@ -44,11 +47,15 @@ fn sailing(passage: Passage, departure: Int) -> Label {
   Label { text: "{dates} · {passage.days.with_noun("day", "days")} · score {score}" }
 }
 
-fn slipping(slip: Slip, departure: Int, row: Int) -> Label {
+fn slipping(voyage: Voyage, slip: Slip, departure: Int, row: Int) -> Label {
   limit = match slip.limit {
     :longest_stay => "stay limit"
     :season_of(index) if index == row => "season closes"
     :season_of(index) => "season of passage {index + 1}"
+    :date_of(index, date) => {
+      promised = promise_text(voyage.passages[index].promises[date])
+      if index == row { promised } else { "passage {index + 1}: {promised}" }
+    }
   }
 
   if slip.weeks == 0 {
@@ -92,7 +99,7 @@ pub fn for_rows(voyage: Voyage, itinerary: Itinerary, slips: [Slip]) -> List<Lis
     var lines: List<Label> = [Label { text: "{row + 1}. {passage.name}", style: "name" }]
     if itinerary.departures.get(row) is some(departure) {
       lines.push(sailing(passage, departure))
-      if slips.get(row) is some(slip) { lines.push(slipping(slip, departure, row)) }
+      if slips.get(row) is some(slip) { lines.push(slipping(voyage, slip, departure, row)) }
       lines.push(season_end(passage, departure))
     } else if row == itinerary.departures.size {
       lines.append(dead_end(itinerary.refused))

@@ -1,5 +1,5 @@
 import random
-import ../helpers { between, day, passage, voyage_from }
+import ../helpers { between, day, passage, promised, voyage_from }
 import ../planner
 import ../voyage { Passage }
 import ./reader { Chart }
@@ -63,6 +63,17 @@ test "the words name the passage whose season closes, however far on that is" {
     "Can slip 4 weeks, to 12 Feb 2027 (season of passage 4)",
     "Can slip 4 weeks, to 19 Feb 2027 (season closes)",
   ]
+}
+
+test "the words give the date that ends a slip, and whose it is" {
+  booked = passage(0, 40, days: 7, promises: [promised(:arrive, :latest, "2027-01-25", "canal")])
+  chart = chart_of(voyage_from("2027-01-01", [passage(0, 40, days: 7), booked]))
+  expect chart.contains(
+    each(
+      ">Can slip 1 week, to 8 Jan 2027 (passage 2: arrive by 25 Jan 2027)<",
+      ">Can slip 1 week, to 15 Jan 2027 (arrive by 25 Jan 2027)<",
+    )
+  )
 }
 
 test "the months reach as far as the longest slip" {

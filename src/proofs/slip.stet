@@ -53,7 +53,7 @@ spec fn is_tight_slip(voyage: Voyage, planned: [Int], index: Int, slip: Slip) ->
   lag = spare_weeks(voyage, planned, index + 1) + slip.weeks + 1
   stayed = planned[index] - arrival_before(voyage, planned, index)
   match slip.limit {
-    :season_of(blamed) => breaks_at(voyage, planned, index, lag, blamed)
+    :season_of(blamed) | :date_of(blamed, _) => breaks_at(voyage, planned, index, lag, blamed)
     :longest_stay => stayed + 7 * slip.weeks == 7 * voyage.passages[index].stay.max_weeks
       and every at in index..planned.size { bears(voyage, planned, at, lag) }
   }
