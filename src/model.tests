@@ -3,6 +3,7 @@
 import random
 import time
 import ./helpers { date }
+import ./near_miss { NearMiss }
 import ./promise { Bound, Event, Promise }
 import ./season { MonthDay, Season }
 import ./slip { Limit, Slip }
@@ -193,6 +194,22 @@ pub fn Model.ready_days(self, index: Int) -> List<Int> {
   }
 
   ready.keys().sorted()
+}
+
+// Allows one more day's miss at a time, until some safe day on which we're ready will do.
+pub fn Model.nearest(self, index: Int) -> NearMiss? {
+  sailing_days = @voyage.passages[index].days
+  safe = @ready_days(index).filter(day => @is_open(index, day, day + sailing_days))
+  if safe.is_empty() { return none }
+  misses = safe.map(day => @misses(index, day))
+  var days = 0
+  loop {
+    if misses.find_where(of_day => of_day.all(miss => miss <= days)) is some(at) {
+      return NearMiss { departure: safe[at], days }
+    }
+
+    days += 1
+  }
 }
 
 pub fn Model.score(self, index: Int, departure: Int) -> Int {

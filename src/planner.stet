@@ -3,6 +3,7 @@
 part proofs/planner
 
 import time
+import ./near_miss { NearMiss, is_nearest }
 import ./voyage {
   Passage, Voyage, arrival_before, is_allowed_stay, is_allowed_departure, is_legal, passage_score,
   total_score,
@@ -11,8 +12,13 @@ import ./windows
 
 // There's a departure day for each passage, up to the first one that can't be reached. `refused`
 // has every day on which the stays would let that one leave, and each meets a forbidden season or
-// misses a date.
-pub data Itinerary { departures: List<Int>, total: Int, refused: List<Int> = [] }
+// misses a date. `nearest` is the best of them that only misses dates.
+pub data Itinerary {
+  departures: List<Int>,
+  total: Int,
+  refused: List<Int> = [],
+  nearest: NearMiss? = none,
+}
 
 // The best total score so far, and the week of arrival in the port before that led to it.
 data Arrival { total: Size, previous_week: Int }
@@ -169,6 +175,10 @@ pub fn best_itinerary(voyage: Voyage) -> Itinerary {
     }
   }
 
+  claim if voyage.passages.get(result.departures.size) is some(blocked) {
+    is_nearest(blocked, result.refused, result.nearest)
+  }
+
   ports = reachable_ports(voyage)
   furthest = ports[ports.size - 1]
   totals = furthest.arrivals.map(arrival => rank(arrival))
@@ -192,11 +202,8 @@ pub fn best_itinerary(voyage: Voyage) -> Itinerary {
     ties_go_early(voyage, ports, departures, week, rival)
   }
 
-  refused: List<Int> = if voyage.passages.get(ports.size - 1) is some(blocked) {
-    furthest.ready_days(blocked)
-  } else {
-    []
-  }
-
-  Itinerary { departures, total: totals[week], refused }
+  total = totals[week]
+  blocked = voyage.passages.get(departures.size) else return Itinerary { departures, total }
+  refused = furthest.ready_days(blocked)
+  Itinerary { departures, total, refused, nearest: near_miss.nearest(blocked, refused) }
 }

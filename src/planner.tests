@@ -107,3 +107,13 @@ test "a long voyage's refused days are all those on which it was ready" (seed: u
   expect found.departures.size == blocked
   expect found.refused == Model(drawn).ready_days(blocked)
 }
+
+test "a blocked passage's nearest miss is the model's, and is a miss" (seed: u64) {
+  var rng = random.new(seed)
+  drawn = random_voyage(edit rng, most_dates: each(0, 4))
+  found = best_itinerary(drawn)
+  blocked = found.departures.size
+  expect found.nearest
+    == if blocked < drawn.passages.size { Model(drawn).nearest(blocked) } else { none }
+  expect found.nearest?.days != 0
+}
