@@ -212,6 +212,14 @@ pub fn Model.nearest(self, index: Int) -> NearMiss? {
   }
 }
 
+// Tries every itinerary of the voyage with its dates struck out.
+pub fn Model.best_without_dates(self) -> Int? {
+  var free = copy @voyage
+  for edit passage in free.passages { passage.promises.clear() }
+  if free == @voyage { return none }
+  Model(free).itineraries(free.passages.size).map(departures => @total(departures)).max()
+}
+
 pub fn Model.score(self, index: Int, departure: Int) -> Int {
   passage = @voyage.passages[index]
   var score = 0

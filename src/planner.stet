@@ -207,3 +207,8 @@ pub fn best_itinerary(voyage: Voyage) -> Itinerary {
   refused = furthest.ready_days(blocked)
   Itinerary { departures, total, refused, nearest: near_miss.nearest(blocked, refused) }
 }
+
+// Returns the best total if nothing had been promised, or none if nothing was.
+pub fn total_without_dates(voyage: Voyage) -> Int? {
+  if voyage.has_dates() { best_itinerary(voyage.without_dates()).total } else { none }
+}

@@ -2,6 +2,7 @@ import random
 import ./helpers { between, day, passage, promised, voyage_from }
 import ./model { Model, long_voyage, random_voyage }
 import ./promise { Bound, Event, Promise }
+import ./voyage { Score }
 
 test "waits in port for a better month" {
   spring = passage(0, 20, days: 10, scores: [1, 1, 9, 1, 1, 1, 1, 1, 1, 1, 1, 1])
@@ -116,4 +117,19 @@ test "a blocked passage's nearest miss is the model's, and is a miss" (seed: u64
   expect found.nearest
     == if blocked < drawn.passages.size { Model(drawn).nearest(blocked) } else { none }
   expect found.nearest?.days != 0
+}
+
+test "the total without the dates is given if there are any, even if they cost nothing" {
+  scores: [Score; 12] = [1, 2, 9, 1, 1, 1, 1, 1, 1, 1, 1, 1]
+  promises: List<Promise> = [promised(:leave, :latest, each("2027-02-01", "2030-01-01"))]
+  expect total_without_dates(voyage_from("2027-01-04", [passage(0, 20, 10, scores, [], promises)]))
+    == 90
+  expect total_without_dates(voyage_from("2027-01-04", [passage(0, 20, 10, scores)])) is none
+}
+
+test "the total without the dates agrees with trying every itinerary" (seed: u64) {
+  var rng = random.new(seed)
+  drawn = random_voyage(edit rng, most_dates: 2)
+  if best_itinerary(drawn).departures.size < drawn.passages.size { return }
+  expect total_without_dates(drawn) == Model(drawn).best_without_dates()
 }

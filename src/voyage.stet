@@ -153,3 +153,14 @@ pub fn Voyage.stay_start(self, departures: [Int], index: Size) -> Int {
 pub fn Voyage.stay_weeks(self, departures: [Int], index: Size) -> Int {
   (departures[index] - @stay_start(departures, index)) / 7
 }
+
+pub fn Voyage.has_dates(self) -> Bool { @passages.any(passage => not passage.promises.is_empty()) }
+
+pub fn Voyage.without_dates(self) -> Voyage {
+  claim result.start == @start and result.passages.size == @passages.size
+  claim every index, passage in result.passages {
+    passage == Passage { ..@passages[index], promises: [] }
+  }
+
+  Voyage { ..self, passages: @passages.map(passage => Passage { ..passage, promises: [] }) }
+}
