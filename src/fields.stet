@@ -1,6 +1,7 @@
 // Reads the value on one line of a voyage file. Each function returns none for a malformed one.
 import time
 import unicode
+import ./promise { Bound, Event, Promise }
 import ./season { MonthDay, Season, end_of_month, month_day }
 import ./voyage { SailingDays, Score, Stay, Weeks }
 
@@ -40,6 +41,15 @@ pub fn forbidden_season(text: Str) -> Season? {
   first = try day_of_year(from, month => MonthDay { month, day: 1 })
   last = try day_of_year(to, month => end_of_month(month))
   Season { first, last, name: unicode.trim(name else "") }
+}
+
+// Reads "by 2027-10-10: family flies in". The name is optional.
+pub fn promise(event: Event, text: Str) -> Promise? {
+  (when, name) = text.cut(':')
+  [word, written] = unicode.words(when) else return none
+  bound = try Bound.all.first_where(bound => bound.word == word)
+  date = try time.Date.parse(written)
+  Promise { event, bound, day: date.day_number(), name: unicode.trim(name else "") }
 }
 
 // Reports whether a season's name goes on to another season, as in "gales, Jun to Nov". Months that

@@ -1,4 +1,4 @@
-import ./helpers { between }
+import ./helpers { between, promised }
 
 test "a sailing time is at least one whole day" {
   expect sailing_days("10 days") == 10
@@ -41,5 +41,29 @@ test "a malformed season is refused" {
       "Jun to Jul to Aug",
       "Jun to Nov hurricanes",
     )
+  ) is none
+}
+
+test "a date is `from` or `by` a day, and may have a name" {
+  expect promise(:leave, "from  2028-02-29") == promised(:leave, :earliest, "2028-02-29")
+  expect promise(:arrive, "by 2027-10-10 : flight: 10:30")
+    == promised(:arrive, :latest, "2027-10-10", "flight: 10:30")
+}
+
+test "a malformed date is refused" {
+  expect promise(
+    :leave,
+    each(
+      "",
+      "by",
+      "2027-10-10",
+      "on 2027-10-10",
+      "by: 2027-10-10",
+      "by 2027-02-29",
+      "by 2027-6-1",
+      "by Oct 10",
+      "by 2027-10-10 canal",
+      "from 2027-10-01 by 2027-10-10",
+    ),
   ) is none
 }

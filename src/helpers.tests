@@ -47,6 +47,12 @@ pub fn file_text(trip: Voyage) -> Text {
       text += "avoid {ends.join(" to ")}{name}\n"
     }
 
+    for promise in leg.promises {
+      bound = if promise.bound == :earliest { "from" } else { "by" }
+      name = if promise.name.is_empty() { "" } else { ": {promise.name}" }
+      text += "{promise.event.name} {bound} {time.Date.from_day_number(promise.day)}{name}\n"
+    }
+
     text += "stay {leg.stay.min_weeks} to {leg.stay.max_weeks} weeks\n"
     text += "scores {leg.scores.map(score => "{score}").join(" ")}\n"
   }

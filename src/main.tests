@@ -17,6 +17,7 @@ const plan = """
     sail 5 days
     scores 5 5 5 5 5 5 5 5 5 5 5 5
     avoid Nov 15 to Feb: gales
+    arrive by 2027-06-30: supper
   """
 
 fn with_tool(scene: fn()) {
@@ -40,7 +41,13 @@ test "the chart is the same whether it's printed or saved" with scenarios {
 test "the command charts the best itinerary of the voyage that it's given" (seed: u64)
     with scenarios {
   var rng = random.new(seed)
-  drawn = if rng.below(4) == 0 { long_voyage(edit rng).0 } else { random_voyage(edit rng) }
+  most_dates = each(0, 4)
+  drawn = if rng.below(4) == 0 {
+    long_voyage(edit rng, most_dates).0
+  } else {
+    random_voyage(edit rng, most_dates)
+  }
+
   best = planner.best_itinerary(drawn)
   stuck_at = best.departures.size + 1
   ending = if stuck_at <= drawn.passages.size {

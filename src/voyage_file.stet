@@ -2,6 +2,7 @@
 import time
 import unicode
 import ./fields
+import ./promise { Event, Promise }
 import ./season { Season }
 import ./voyage { Passage, SailingDays, Score, Stay, Voyage, fits_calendar }
 
@@ -16,6 +17,8 @@ table Keyword | expected: Str {
   sail        | "at least one whole day, such as 10 days"
   scores      | "twelve whole numbers from 0 to 10, January first"
   avoid       | "a season, such as Jun 1 to Nov 30: hurricanes"
+  leave       | "`from` or `by` and a date, such as from 2027-09-13: house sale"
+  arrive      | "`from` or `by` and a date, such as by 2027-10-10: family flies in"
 }
 
 type Line { number: Int, keyword: Keyword, value: Str }
@@ -93,19 +96,25 @@ fn read_season(line: Line) -> Season {
   season
 }
 
+fn read_promise(line: Line, event: Event) -> Promise {
+  fields.promise(event, line.value) else fail line.malformed()
+}
+
 fn read_passage(heading: Line, details: [Line]) -> Passage {
   if fields.has_avoid_line(heading.value) {
     fail heading.mistake("has an `avoid` in its name, which needs its own line")
   }
 
   var stay: Stay? = none, days: SailingDays? = none, scores: [Score; 12]? = none
-  var forbidden = List<Season>()
+  var forbidden = List<Season>(), promises = List<Promise>()
   for line in details {
     match line.keyword {
       :stay => line.set_once(edit stay, fields.stay(line.value))
       :sail => line.set_once(edit days, fields.sailing_days(line.value))
       :scores => line.set_once(edit scores, fields.scores(line.value))
       :avoid => forbidden.push(read_season(line))
+      :leave => promises.push(read_promise(line, :leave))
+      :arrive => promises.push(read_promise(line, :arrive))
       :title | :start => fail line.mistake("has to come before the first passage")
       :passage => panic("the next passage ends this one's lines")
     }
@@ -117,6 +126,7 @@ fn read_passage(heading: Line, details: [Line]) -> Passage {
     days: days else fail heading.mistake("has no `sail` line"),
     scores: scores else fail heading.mistake("has no `scores` line"),
     forbidden,
+    promises,
   }
 }
 

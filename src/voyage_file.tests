@@ -1,6 +1,6 @@
 import random
 import time
-import ./helpers { between, date, day, file_text, passage }
+import ./helpers { between, date, day, file_text, passage, promised }
 import ./model { Model, long_voyage, random_voyage }
 
 const sample = """
@@ -14,6 +14,8 @@ const sample = """
     scores 1 2 3 4 5 6 7 8 9 10 0 1
     avoid Nov 15 to Mar: gales
     avoid Aug to Aug
+    arrive by   2027-10-10: family flies in  # was 2027-10-03
+    leave  from 2027-09-13
   """
 
 // Returns the mistake that's found once part of the sample has been replaced.
@@ -24,7 +26,11 @@ fn mistake_with(part: Str, replacement: Str) -> Text {
 
 test "reads every kind of line" {
   forbidden = [Season { ..between("11-15", "03-31"), name: "gales" }, between("08-01", "08-31")]
-  leg = passage(0, 6, 10, [1, 2, 3, 4, 5, 6, 7, 8, 9, 10, 0, 1], forbidden)
+  promises = [
+    promised(:arrive, :latest, "2027-10-10", "family flies in"),
+    promised(:leave, :earliest, "2027-09-13"),
+  ]
+  leg = passage(0, 6, 10, [1, 2, 3, 4, 5, 6, 7, 8, 9, 10, 0, 1], forbidden, promises)
   expect read(sample) == Voyage {
     title: "Atlantic circuit",
     start: date("2027-05-03"),
@@ -49,9 +55,11 @@ test "any kind of space reads as a plain one, even beside a #" {
 
 test "a mistake is reported with its line" {
   expect mistake_with("avoid Aug", "aviod Aug")
-    == "10: `aviod` isn't one of title, start, passage, stay, sail, scores, avoid"
+    == "10: `aviod` isn't one of title, start, passage, stay, sail, scores, avoid, leave, arrive"
   expect mistake_with("Nov 15", "Nov 31")
     == "9: `avoid` needs a season, such as Jun 1 to Nov 30: hurricanes"
+  expect mistake_with("09-13", "09-31")
+    == "12: `leave` needs `from` or `by` and a date, such as from 2027-09-13: house sale"
   expect mistake_with("05-03", "02-29") == "3: `start` needs a date, such as 2027-05-03"
   expect mistake_with("Leg #1 to Madeira", "")
     == "5: `passage` needs a name, such as Falmouth to Madeira"
@@ -77,6 +85,8 @@ const details: List<Text> = [
   "sail 10 days",
   "scores 1 2 3 4 5 6 7 8 9 10 0 1",
   "avoid Nov 15 to Mar",
+  "leave by 2027-10-01",
+  "arrive from 2027-09-20",
   "passage Onward",
   "stay 3 weeks",
   "sail 1 day",
@@ -107,14 +117,14 @@ test "no word of a date, a stay, a sailing time, the scores or a season is passe
   }
 }
 
-test "only `avoid` can be given twice" {
+test "only seasons and dates can be given twice" {
   for index, line in plain_lines() {
     keyword = line.cut(' ').0
     if keyword == "passage" { continue }
     var doubled = plain_lines()
     doubled.insert(index, line)
     expect mistake_in(doubled)
-      == if keyword == "avoid" {
+      == if keyword is "avoid" | "leave" | "arrive" {
         none
       } else {
         Mistake { line: index + 2, message: "`{keyword}` is given twice" }
@@ -123,7 +133,7 @@ test "only `avoid` can be given twice" {
 }
 
 test "no kind of line is passed over for being in the wrong place" {
-  for line in details[..4] { expect mistake_in([line] + plain_lines())?.line == 1 }
+  for line in details[..6] { expect mistake_in([line] + plain_lines())?.line == 1 }
   for line in header {
     expect mistake_in(plain_lines() + [line])?.line == plain_lines().size + 1
   }
@@ -248,7 +258,8 @@ test "a voyage has to end inside the calendar" {
 
 test "a voyage that's written out reads back the same" (seed: u64) {
   var rng = random.new(seed)
-  for drawn in [random_voyage(edit rng), long_voyage(edit rng).0] {
+  most_dates = each(0, 4)
+  for drawn in [random_voyage(edit rng, most_dates), long_voyage(edit rng, most_dates).0] {
     expect read(file_text(drawn)) == drawn
   }
 }
