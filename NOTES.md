@@ -37,8 +37,9 @@
   season has all of the months from one to the other, as in `Nov to Mar: gales, worst Dec to Jan`.
   So is one with `to`, a month and a colon, and a passage's or a date's name with `avoid` and then
   two months.
-- A date's name can't hold another date. A title, or a passage's or a season's name, can, unless it
-  comes straight after `leave` or `arrive` and then `from` or `by`.
+- A date's name can't hold another date. A title, or a passage's or a season's name, can, unless
+  it's in figures and comes straight after `leave` or `arrive` and then `from` or `by`. So
+  `gales, so leave by Oct 1` is still just a season's name.
 - The months run from the start to two months past the last thing that's planned, and at least a
   year. Dates add no months. A date or a last departure outside them is given in words alone.
 - Nothing on the chart overlaps or is cut off, however many dates a passage has.

@@ -75,23 +75,22 @@ fn has_named_season(name: Str) -> Bool {
   })
 }
 
-// Reports whether a passage's name goes on to a season, as in "Out, avoid Jun to Nov".
+// Reports whether a passage's or a date's name goes on to a season, as in "Out, avoid Jun to Nov".
 pub fn has_avoid_line(name: Str) -> Bool {
   name.lower_ascii().cut_text("avoid").1 is some(rest) and months_mentioned(rest).size >= 2
 }
 
 // This takes more spellings than `month_named` does, since it's looking for mistakes: any word that
 // is the first three or more letters of a month.
-fn months_mentioned(text: Str) -> List<time.Month> {
-  var months = List<time.Month>()
-  for word in unicode.split_where(text, c => not unicode.is_letter(c)) {
-    if word.size < 3 { continue }
-    index =
-      time.month_names.find_where(name => word.equals_no_case_ascii(name.first_bytes(word.size)))
-    months.push((index else continue) + 1)
-  }
+pub fn month_mentioned(word: Str) -> time.Month? {
+  if word.size < 3 { return none }
+  index =
+    try time.month_names.find_where(name => word.equals_no_case_ascii(name.first_bytes(word.size)))
+  index + 1
+}
 
-  months
+fn months_mentioned(text: Str) -> List<time.Month> {
+  unicode.split_where(text, c => not unicode.is_letter(c)).filter_map(word => month_mentioned(word))
 }
 
 fn day_of_year(words: [Str], when_no_day: fn(time.Month) -> MonthDay) -> MonthDay? {

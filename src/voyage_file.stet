@@ -4,6 +4,7 @@ import unicode
 import ./fields
 import ./promise { Event, Promise }
 import ./season { Season }
+import ./stray_dates
 import ./voyage { Passage, SailingDays, Score, Stay, Voyage, fits_calendar }
 
 // `line` is none for a mistake in the file as a whole.
@@ -28,6 +29,18 @@ fn Line.mistake(self, problem: Str) -> Mistake {
 }
 
 fn Line.malformed(self) -> Mistake { @mistake("needs {@keyword.expected}") }
+
+fn Line.refuse_season_in(self, name: Str) {
+  if fields.has_avoid_line(name) {
+    fail @mistake("has an `avoid` in its name, which needs its own line")
+  }
+}
+
+fn Line.refuse_date_line_in(self, name: Str) {
+  if stray_dates.has_date_line(name) {
+    fail @mistake("has a `leave` or `arrive` date in its name, which needs its own line")
+  }
+}
 
 // Stores the value that was read from this line. A second line can't replace the first.
 fn Line.set_once<T>(self, edit slot: T?, take value: T?) {
@@ -89,6 +102,7 @@ fn read_lines(text: Str) -> List<Line> {
 
 fn read_season(line: Line) -> Season {
   season = fields.forbidden_season(line.value) else fail line.malformed()
+  line.refuse_date_line_in(season.name)
   if fields.has_another_season(season) {
     fail line.mistake("has two seasons, and each needs its own line (or put a # before a remark)")
   }
@@ -97,13 +111,18 @@ fn read_season(line: Line) -> Season {
 }
 
 fn read_promise(line: Line, event: Event) -> Promise {
-  fields.promise(event, line.value) else fail line.malformed()
+  promise = fields.promise(event, line.value) else fail line.malformed()
+  line.refuse_season_in(promise.name)
+  if stray_dates.has_date(promise.name) {
+    fail line.mistake("has two dates, and each needs its own line (or put a # before a remark)")
+  }
+
+  promise
 }
 
 fn read_passage(heading: Line, details: [Line]) -> Passage {
-  if fields.has_avoid_line(heading.value) {
-    fail heading.mistake("has an `avoid` in its name, which needs its own line")
-  }
+  heading.refuse_season_in(heading.value)
+  heading.refuse_date_line_in(heading.value)
 
   var stay: Stay? = none, days: SailingDays? = none, scores: [Score; 12]? = none
   var forbidden = List<Season>(), promises = List<Promise>()
@@ -136,7 +155,10 @@ pub fn read(text: Str) -> Voyage {
   var title: Text? = none, start: time.Date? = none
   for line in sections[0] {
     match line.keyword {
-      :title => line.set_once(edit title, copy line.value)
+      :title => {
+        line.refuse_date_line_in(line.value)
+        line.set_once(edit title, copy line.value)
+      }
       :start => line.set_once(edit start, time.Date.parse(line.value))
       else => fail line.mistake("has to come after a `passage` line")
     }

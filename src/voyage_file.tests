@@ -246,6 +246,71 @@ test "a name may mention a place, or months that its own season avoids" {
   expect read(sample.replace("Leg #1 to Madeira", heading)).passages[0].name == heading
 }
 
+test "a second date isn't taken for part of the first one's name" {
+  second = each(
+    "2027-12-20",
+    "2027-10-10",
+    "2027-06-31",
+    "2027-6-1",
+    "2027/12/20",
+    "2027–12–20",
+    "20.12.2027",
+    "20/12/27",
+    "20 Dec",
+    "20-Dec-2027",
+    "Dec. 20",
+    "December the 20th",
+    "the 1st of sept",
+  )
+  name =
+    each("{second}", "crew joins, by {second}", "({second}): crew", "crew joins arrive by {second}")
+  expect mistake_with("family flies in", name)
+    == "11: `arrive` has two dates, and each needs its own line (or put a # before a remark)"
+}
+
+test "a date's name may have numbers, months and times that aren't dates" {
+  name = each(
+    "Christmas 2027",
+    "the 2027-28 season",
+    "Jan's 60th",
+    "Cape May, 2 nights",
+    "flight BA2157 at 10:30",
+    "booking 12345-67-89",
+    "ring 555-123-4567",
+    "must arrive by 5pm",
+    "away from May to July",
+    "berth #12",
+  )
+  expect read(sample.replace("family flies in", name)).passages[0].promises[0].name == name
+}
+
+test "a date's line isn't taken for part of another line's name" {
+  (name, line) = each(("circuit", 2), ("Madeira", 5), ("gales", 9), ("flies in", 11))
+  kind = each("leave from", "leave  by", "arrive from", "Arrive\u{a0}by:")
+  run_on = "{name}{each("", " ", ", ", "\t")}{kind} {each("2027-12-20", "2027-6-31: canal")}"
+  expect read(sample.replace(name, run_on)) fails Mistake { line: some(at), .. } and at == line
+}
+
+test "the message says which line has run on from a name" {
+  expect mistake_with("Madeira", "Madeira arrive by 2027-12-20")
+    == "5: `passage` has a `leave` or `arrive` date in its name, which needs its own line"
+  expect mistake_with("flies in", "flies in avoid Jun to Nov: hurricanes")
+    == "11: `arrive` has an `avoid` in its name, which needs its own line"
+}
+
+test "other names may still mention a date, or leaving and arriving" {
+  name = each("Leave from Falmouth on 2027-05-03", "as of 2027-01-09", "gales, so leave by Nov 1")
+  found = read(
+    sample
+      .replace("Atlantic circuit", name)
+      .replace("Leg #1 to Madeira", name)
+      .replace("gales\n", "{name}\n")
+  )
+  expect [found.title, found.passages[0].name, found.passages[0].forbidden[0].name].all(
+    each_name => each_name == name
+  )
+}
+
 test "a voyage with no title gets a plain one" {
   expect read(plain_lines()[1..].join("\n")).title == "Sailing seasons"
 }
