@@ -1,21 +1,23 @@
-// sailing-seasons [FILE] [-o CHART]
+// sailing-seasons [FILE] [--list] [-o OUTPUT]
 //
 // Exits with 1 if there's no itinerary, with 2 for a mistake in the command or the voyage, and with
-// 3 if the chart couldn't be written.
+// 3 if the chart or the list couldn't be written.
 import cli
 import io
 import system
 import ./chart/page
+import ./listing
 import ./planner
 import ./voyage_file
 
 // Finds the best departures for a voyage, and charts them through its seasons as an SVG picture.
 data Options {
   file: cli.File?,  // the voyage, which is otherwise read from standard input
-  out: cli.File?,   // save the chart here, and don't print it
+  list: Bool,       // give the plan as text, in place of the chart
+  out: cli.File?,   // save the chart or the list here, and don't print it
 }
 
-Options is cli.Cli { file as "FILE", out as "-o --out CHART" }
+Options is cli.Cli { file as "FILE", out as "-o --out OUTPUT" }
 
 type Failure = no_itinerary(Text) | bad_input(Text) | write_failed(Text)
 
@@ -32,18 +34,19 @@ fn read_input(file: cli.File?) -> Input {
   }
 }
 
-fn save_chart(out: cli.File?, chart: Str, source: io.Stat?) {
+// `noun` is what the messages call the output.
+fn save(out: cli.File?, noun: Str, output: Str, source: io.Stat?) {
   {
     if source is some(voyage)
         and out is some(named)
         and io.stat(named.path()) is some(existing)
         and existing.is_same_file(voyage) {
-      fail Failure.bad_input("the chart would overwrite the voyage")
+      fail Failure.bad_input("the {noun} would overwrite the voyage")
     }
 
-    io.save_or_print(out?.path(), add => add(chart))
+    io.save_or_print(out?.path(), add => add(output))
   } catch io.Error(e) {
-    fail Failure.write_failed("couldn't write the chart: {e}")
+    fail Failure.write_failed("couldn't write the {noun}: {e}")
   }
 }
 
@@ -56,7 +59,11 @@ fn run(options: Options) {
   }
 
   itinerary = planner.best_itinerary(voyage)
-  save_chart(options.out, page.svg(voyage, itinerary), input.source)
+  if options.list {
+    save(options.out, "list", listing.text(voyage, itinerary), input.source)
+  } else {
+    save(options.out, "chart", page.svg(voyage, itinerary), input.source)
+  }
 
   reached = itinerary.departures.size
   if voyage.passages.get(reached) is some(blocked) {

@@ -38,7 +38,7 @@ test "the chart is the same whether it's printed or saved" with scenarios {
   })
 }
 
-test "the command charts the best itinerary of the voyage that it's given" (seed: u64)
+test "the command charts or lists the best itinerary of the voyage that it's given" (seed: u64)
     with scenarios {
   var rng = random.new(seed)
   most_dates = each(0, 4)
@@ -59,6 +59,8 @@ test "the command charts the best itinerary of the voyage that it's given" (seed
   with_tool(() => {
     expect run_command("", input: file_text(drawn))
       == CommandResult { ..ending, stdout: page.svg(drawn, best) }
+    expect run_command("--list", input: file_text(drawn))
+      == CommandResult { ..ending, stdout: listing.text(drawn, best) }
   })
 }
 
@@ -99,7 +101,8 @@ test "damaged input doesn't hang or crash the program" (position: u16, new_byte:
   if new_byte is some(byte) { input[index] = byte } else { input.truncate(index) }
   _ = tasks.isolated(limits: tasks.Limits { cpu: :total(5s), memory: 1 << 28 }, () => {
     voyage = voyage_file.read(input.utf8_lossy()) catch _ { return 0 }
-    page.svg(voyage, planner.best_itinerary(voyage)).size
+    best = planner.best_itinerary(voyage)
+    page.svg(voyage, best).size + listing.text(voyage, best).size
   })
 }
 
@@ -109,4 +112,144 @@ test "a reader that goes away ends the tool with 141" with scenarios {
     process.close_output()
     expect process.wait_for_exit(1m) == 141
   })
+}
+
+test "the list is saved as the chart is" with scenarios {
+  with_tool(() => {
+    expect run_command("plan --list -o list") == CommandResult {}
+    expect read_file("list") == run_command("plan --list").stdout
+    expect run_command("plan --list -o plan") == refusal(2, "the list would overwrite the voyage")
+    expect run_command("plan --list -o x/y")
+      == refusal(3, "couldn't write the list: \"x/y\": no such file or folder")
+    expect read_file("plan") == plan
+  })
+}
+
+const atlantic: List<Text> = [
+  """
+    passage Falmouth to Las Palmas
+      stay 0 to 20 weeks
+      sail 14 days
+      scores 1 1 2 4 7 9 9 8 6 3 1 1
+      avoid Oct 15 to Mar: Biscay gales
+    """,
+  """
+    passage Las Palmas to St Lucia
+      stay 4 to 24 weeks
+      sail 21 days
+      scores 9 8 8 7 5 3 2 1 1 3 6 8
+      avoid Jun to Nov: hurricanes
+    """,
+  """
+    passage St Lucia to Panama
+      stay 4 to 20 weeks
+      sail 9 days
+      scores 4 4 6 8 8 5 4 3 2 3 6 5
+      avoid Jun to Nov: hurricanes
+    """,
+]
+
+// Lists the first passages across the Atlantic, with these lines added to each.
+fn expect_list(dates: [Str], expected: CommandResult) {
+  var input = "start 2027-05-03\n"
+  for index, lines in dates {
+    input += "{atlantic[index]}\n"
+    for line in lines.lines() { input += "  {line}\n" }
+  }
+
+  with_tool(() => { expect run_command("--list", input: input) == expected })
+}
+
+fn stuck_in_las_palmas(stdout: Str) -> CommandResult {
+  CommandResult {
+    ..refusal(1, "no itinerary: passage 2, Las Palmas to St Lucia, can't be reached"),
+    stdout,
+  }
+}
+
+test "a voyage without dates is listed" with scenarios {
+  stdout = """
+    1. Falmouth to Las Palmas: stay 9 weeks, leave 2027-07-05, arrive 2027-07-19, slip 11 weeks (stay limit)
+    2. Las Palmas to St Lucia: stay 24 weeks, leave 2028-01-03, arrive 2028-01-24, slip 0 weeks (stay limit)
+    3. St Lucia to Panama: stay 10 weeks, leave 2028-04-03, arrive 2028-04-12, slip 7 weeks (passage 3: season)
+    Total score 387
+
+    """
+  expect_list(["", "", ""], CommandResult { stdout })
+}
+
+test "the family's flights move the plan, and cost some of its score" with scenarios {
+  stdout = """
+    1. Falmouth to Las Palmas: stay 5 weeks, leave 2027-06-07, arrive 2027-06-21, slip 15 weeks (stay limit)
+    2. Las Palmas to St Lucia: stay 24 weeks, leave 2027-12-06, arrive 2027-12-27, slip 0 weeks (passage 2: arrive by 2027-12-27)
+    3. St Lucia to Panama: stay 19 weeks, leave 2028-05-08, arrive 2028-05-17, slip 1 week (stay limit)
+    Total score 366 (387 without the dates)
+
+    """
+  expect_list(
+    ["", "arrive by 2027-12-27: family flies in", "leave from 2028-05-02: family flies home"],
+    CommandResult { stdout },
+  )
+}
+
+test "the canal booking ends an earlier passage's slip" with scenarios {
+  stdout = """
+    1. Falmouth to Las Palmas: stay 19 weeks, leave 2027-09-13, arrive 2027-09-27, slip 1 week (stay limit)
+    2. Las Palmas to St Lucia: stay 14 weeks, leave 2028-01-03, arrive 2028-01-24, slip 0 weeks (passage 3: arrive by 2028-03-01)
+    3. St Lucia to Panama: stay 4 weeks, leave 2028-02-21, arrive 2028-03-01, slip 0 weeks (passage 3: arrive by 2028-03-01)
+    Total score 309 (387 without the dates)
+
+    """
+  expect_list(
+    [
+      "leave from 2027-09-13: house sale",
+      "",
+      "arrive by 2028-03-01: canal booking\nleave by 2028-02-27",
+    ],
+    CommandResult { stdout },
+  )
+}
+
+test "the hurricane season makes us a week late for Christmas" with scenarios {
+  stdout = """
+    1. Falmouth to Las Palmas: stay 5 weeks, leave 2027-06-07, arrive 2027-06-21
+    No itinerary: passage 2 misses its dates by 7 days at best, leaving 2027-12-06
+
+    """
+  expect_list(["", "arrive by 2027-12-20: Christmas"], stuck_in_las_palmas(stdout))
+}
+
+test "two dates can fall between two weekly departures" with scenarios {
+  stdout = """
+    1. Falmouth to Las Palmas: stay 5 weeks, leave 2027-06-07, arrive 2027-06-21
+    No itinerary: passage 2 misses its dates by 2 days at best, leaving 2027-12-06
+
+    """
+  expect_list(["", "leave from 2027-12-08\nleave by 2027-12-11"], stuck_in_las_palmas(stdout))
+}
+
+test "an earlier date can leave a passage only its forbidden season" with scenarios {
+  stdout = """
+    1. Falmouth to Las Palmas: stay 0 weeks, leave 2027-05-03, arrive 2027-05-17
+    No itinerary: passage 2 always meets a forbidden season
+
+    """
+  expect_list(["arrive by 2027-05-31", "arrive by 2028-01-31"], stuck_in_las_palmas(stdout))
+}
+
+test "a mistake in a date gives no list" with scenarios {
+  expect_list(
+    ["", "leave from 2027-12-06: crew joins, by 2027-12-20"],
+    refusal(
+      2,
+      "line 12: `leave` has two dates, and each needs its own line (or put a # before a remark)",
+    ),
+  )
+  expect_list(
+    ["arrive by 2027-06-31", ""],
+    refusal(
+      2,
+      "line 7: `arrive` needs `from` or `by` and a date, such as by 2027-10-10: family flies in",
+    ),
+  )
 }
