@@ -212,10 +212,15 @@ pub fn Model.nearest(self, index: Int) -> NearMiss? {
   }
 }
 
-// Tries every itinerary of the voyage with its dates struck out.
-pub fn Model.best_without_dates(self) -> Int? {
+pub fn Model.without_dates(self) -> Voyage {
   var free = copy @voyage
   for edit passage in free.passages { passage.promises.clear() }
+  free
+}
+
+// Tries every itinerary of the voyage with its dates struck out.
+pub fn Model.best_without_dates(self) -> Int? {
+  free = @without_dates()
   if free == @voyage { return none }
   Model(free).itineraries(free.passages.size).map(departures => @total(departures)).max()
 }

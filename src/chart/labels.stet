@@ -5,14 +5,15 @@ import ../planner { Itinerary }
 import ../promise { Promise }
 import ../slip { Slip, last_departure }
 import ../voyage { Passage, Voyage }
-import ./layout { band_top, margin, text_width }
+import ./layout { Layout, line_height, margin, text_width }
 import ./seasons { month_name }
 
-// `style` is a class in style.html.
+// `style` is a class in style.html or dates_style.html.
 pub data Label { text: Text, style: Text = "detail" }
 
+// Names get more than their font's size, since they may be all wide letters or digits.
 pub fn Label.width(self) -> Int {
-  text_width(@text, if @style == "name" { 15 } else { 12 })
+  text_width(@text, if @style is "name" | "promise" { 15 } else { 12 })
 }
 
 fn date_text(day: Int) -> Text {
@@ -34,7 +35,12 @@ pub fn summary(voyage: Voyage, itinerary: Itinerary) -> Label {
   days = voyage.passages.sum(passage => passage.days)
   first = date_text(itinerary.departures[0])
   last = date_text(voyage.stay_start(itinerary.departures, reached))
-  score = "total score {itinerary.total.with_commas()}, or {average(itinerary.total, days)} a day"
+  var score =
+    "total score {itinerary.total.with_commas()}, or {average(itinerary.total, days)} a day"
+  if planner.total_without_dates(voyage) is some(free) {
+    score += " · {free.with_commas()} without the dates"
+  }
+
   Label {
     text: "{first} to {last} · {days.with_noun("day", "days")} at sea · {score}",
     style: "summary",
@@ -84,12 +90,22 @@ fn readiness(refused: [Int]) -> Text {
   "Ready in {refused.size} of the {weeks} weeks {dates}"
 }
 
-fn dead_end(refused: [Int]) -> List<Label> {
+fn dead_end(itinerary: Itinerary) -> List<Label> {
+  reason: Text = match itinerary.nearest {
+    some(miss) => "Misses its dates by {miss.days.with_noun("day")} at best, leaving {date_text(miss.departure)}"
+    none => "Every departure meets a forbidden season"
+  }
+
   [
     Label { text: "Can’t be reached", style: "trouble" },
-    Label { text: readiness(refused) },
-    Label { text: "Every departure meets a forbidden season" },
+    Label { text: readiness(itinerary.refused) },
+    Label { text: reason },
   ]
+}
+
+fn promise_line(promise: Promise) -> Text {
+  name = if promise.name.is_empty() { "" } else { ": {promise.name}" }
+  "Must {promise_text(promise)}{name}"
 }
 
 // Returns the lines beside each band. `slips` is empty if the voyage can't be finished.
@@ -102,8 +118,13 @@ pub fn for_rows(voyage: Voyage, itinerary: Itinerary, slips: [Slip]) -> List<Lis
       if slips.get(row) is some(slip) { lines.push(slipping(voyage, slip, departure, row)) }
       lines.push(season_end(passage, departure))
     } else if row == itinerary.departures.size {
-      lines.append(dead_end(itinerary.refused))
+      lines.append(dead_end(itinerary))
     }
+
+    lines += passage.promises.map(promise => Label {
+      text: promise_line(promise),
+      style: "promise",
+    })
 
     rows.push(lines)
   }
@@ -111,11 +132,11 @@ pub fn for_rows(voyage: Voyage, itinerary: Itinerary, slips: [Slip]) -> List<Lis
   rows
 }
 
-pub fn draw(lines: [Label], row: Int) -> Html {
+pub fn draw(layout: Layout, lines: [Label], row: Int) -> Html {
   var texts = List<Html>()
   for index, line in lines {
     texts.push(
-      "<text class='{line.style}' x='{margin}' y='{band_top(row) + 4 + 16 * index}'>{line.text}</text>"
+      "<text class='{line.style}' x='{margin}' y='{layout.band_top(row) + 4 + line_height * index}'>{line.text}</text>"
     )
   }
 

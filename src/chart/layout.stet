@@ -1,18 +1,42 @@
 // Where days and rows are on the page. Time runs to the right, and the passages run down.
 import time
 import unicode
+import ../voyage { Passage }
 
 pub const margin = 28
 pub const band_height = 50
-pub const gap_height = 30  // between two bands, where the stay in port is drawn
+pub const gap_height = 30   // between two bands, where the stay in port is drawn
+pub const line_height = 16  // of the words beside a band
 const first_band_top = 198
 const min_timeline_width = 1000
 
 // The timeline has every month from `first_month` to `last_month`, and begins at `left`.
-pub data Layout { first_month: time.YearMonth, last_month: time.YearMonth, left: Int }
+// `band_tops` has one more item than there are passages, for where another would go.
+pub data Layout {
+  first_month: time.YearMonth,
+  last_month: time.YearMonth,
+  left: Int,
+  band_tops: List<Int>,
+}
+
+// Each of a passage's dates adds a line to the words beside it, which pushes the later rows down.
+fn stack_bands(passages: [Passage]) -> List<Int> {
+  var tops = List<Int>(), top = first_band_top
+  for passage in passages {
+    tops.push(top)
+    top += band_height + gap_height + line_height * passage.promises.size
+  }
+
+  tops + [top]
+}
 
 // Covers these days and two months more, and at least a year, so that every season is seen.
-pub fn Layout.covering(first: time.Date, last: time.Date, left: Int) -> Layout {
+pub fn Layout.covering(
+  first: time.Date,
+  last: time.Date,
+  left: Int,
+  passages: [Passage],
+) -> Layout {
   first_month = first.year_month()
   later_months = max(first_month.months_until(last.year_month()) + 2, 11)
   end_of_calendar = time.YearMonth { year: 9999, month: 12 }
@@ -20,6 +44,7 @@ pub fn Layout.covering(first: time.Date, last: time.Date, left: Int) -> Layout {
     first_month,
     last_month: first_month.plus_months(later_months) else end_of_calendar,
     left,
+    band_tops: stack_bands(passages),
   }
 }
 
@@ -37,7 +62,7 @@ pub fn Layout.edge(self, day: Int) -> F64 { F64(@left) + F64(day - @first_day())
 pub fn Layout.noon(self, day: Int) -> F64 { @edge(day) + @day_width() / 2.0 }
 pub fn Layout.right(self) -> F64 { @edge(@last_day() + 1) }
 
-pub fn band_top(row: Int) -> Int { first_band_top + row * (band_height + gap_height) }
+pub fn Layout.band_top(self, row: Int) -> Int { @band_tops[row] }
 
 pub fn px(x: F64) -> Text { x.to_fixed(1) }
 

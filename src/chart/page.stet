@@ -5,12 +5,13 @@ import ../planner { Itinerary }
 import ../slip { Slip }
 import ../voyage { Voyage }
 import ./labels
-import ./layout { Layout, band_top, margin, px, text_width }
+import ./layout { Layout, margin, px, text_width }
 import ./legend
 import ./seasons
 import ./thread
 
 const style: Html = embed "style.html"
+const dates_style: Html = embed "dates_style.html"
 
 // Returns the last day that the chart has to show.
 fn last_day_shown(voyage: Voyage, itinerary: Itinerary, slips: [Slip]) -> Int {
@@ -40,15 +41,19 @@ pub fn svg(voyage: Voyage, itinerary: Itinerary) -> Text {
   label_width =
     rows.flat_map(lines => lines.map(line => line.width())).max() else panic("every row has a name")
   last_day = last_day_shown(voyage, itinerary, slips)
-  layout =
-    Layout.covering(voyage.start, time.Date.from_day_number(last_day), margin + label_width + 12)
+  layout = Layout.covering(
+    voyage.start,
+    time.Date.from_day_number(last_day),
+    margin + label_width + 12,
+    voyage.passages,
+  )
 
   var parts: List<Html> = [
     legend.draw(itinerary.refused.is_empty()),
     seasons.calendar(layout, rows.size),
   ]
   for row, passage in voyage.passages {
-    parts.push(labels.draw(rows[row], row))
+    parts.push(labels.draw(layout, rows[row], row))
     parts.push(seasons.band(layout, passage, row))
     departure = departures.get(row) else continue
     parts.push(thread.last_chance(layout, passage, departure, row))
@@ -61,18 +66,19 @@ pub fn svg(voyage: Voyage, itinerary: Itinerary) -> Text {
   reached = departures.size
   if voyage.passages.get(reached) is some(blocked) {
     parts.push(thread.dead_end(layout, blocked, itinerary.refused, reached))
-    for row in reached + 1..rows.size { parts.push(thread.veil(layout, row)) }
+    for row in reached + 1..rows.size { parts.push(thread.veil(layout, voyage.passages[row], row)) }
   }
 
   parts.push(thread.route(layout, voyage, departures))
 
   heading_width = max(text_width(voyage.title, 30), text_width(summary.text, 15))
   width = px(max(layout.right(), F64(margin + heading_width)) + F64(2 * margin))
-  height = band_top(rows.size) + 2 * margin
+  height = layout.band_top(rows.size) + 2 * margin
+  styles: List<Html> = if voyage.has_dates() { [style, dates_style] } else { [style] }
   page: Html = """
     <svg xmlns="http://www.w3.org/2000/svg" width="{width}" height="{height}" viewBox="0 0 {width} {height}">
     <title>{voyage.title}</title>
-    {style}<rect class='paper' width='100%' height='100%'/>
+    {styles}<rect class='paper' width='100%' height='100%'/>
     <text class='title' x='{margin}' y='48'>{voyage.title}</text>
     <text class='{summary.style}' x='{margin}' y='72'>{summary.text}</text>
     {parts}</svg>

@@ -1,7 +1,7 @@
 import random
 import ../helpers { between, day, passage, promised, voyage_from }
 import ../planner
-import ../voyage { Passage }
+import ../voyage { Passage, Score }
 import ./reader { Chart }
 
 fn chart_of(trip: Voyage) -> Text { svg(trip, planner.best_itinerary(trip)) }
@@ -93,7 +93,7 @@ test "the chart names the first passage that can't be reached, and shows what wa
   expect chart.contains(">No itinerary: passage 2, Fiji to Opua, can’t be reached.<")
   expect chart.contains(">Ready from 15 Jan 2027 to 29 Jan 2027<")
   expect dotted_days(chart, "refused") == [day("2027-01-15"), day("2027-01-22"), day("2027-01-29")]
-  expect Chart(chart).all("blocked").map(outline => outline.number("y")) == [F64(band_top(1))]
+  expect Chart(chart).all("blocked").map(outline => Chart(chart).row_of(outline)) == [1]
   expect not chart.contains("Can slip")
 }
 
@@ -102,6 +102,30 @@ test "the words don't say that we were ready in an open season that we couldn't 
   summer = passage(2, 4, days: 10, forbidden: [between("11-01", "04-30")])
   expect Chart(chart_of(voyage_from("2027-01-01", [winter, summer]))).words_beside(1)[2]
     == "Ready in 15 of the 58 weeks from 25 Jan 2027 to 28 Feb 2028"
+}
+
+test "the words list each date, and say what the dates cost or how near we come" {
+  scores: [Score; 12] = [1, 2, 9, 1, 1, 1, 1, 1, 1, 1, 1, 1]
+  dates = [
+    promised(:arrive, :latest, "2027-02-20", "Tom & Ann"),
+    promised(:leave, :earliest, "1999-01-01"),
+  ]
+  chart = chart_of(voyage_from("2027-01-04", [passage(0, 20, 10, scores, [], dates)]))
+  expect chart.contains("total score 20, or 2.0 a day · 90 without the dates<")
+  expect Chart(chart).words_beside(0)[4..]
+    == ["Must arrive by 20 Feb 2027: Tom &amp; Ann", "Must leave from 1 Jan 1999"]
+
+  late = chart_of(voyage_from("2027-02-11", [passage(0, 20, 10, scores, [], dates)]))
+  expect late.contains(">Misses its dates by 1 day at best, leaving 11 Feb 2027<")
+}
+
+test "there's room for a date's name in the widest of letters" {
+  // Each of these is 11.33 pixels wide in Arial at 12 pixels, and what comes before them is 147.
+  name = "W".repeat(each(10, 40, 400))
+  leg = passage(0, 0, days: 3, promises: [promised(:arrive, :latest, "2027-02-20", name)])
+  chart = Chart(chart_of(voyage_from("2027-01-01", [leg])))
+  expect chart.columns[0].from - chart.all("promise")[0].number("x")
+    > 147.0 + 11.33 * F64(name.size)
 }
 
 // Returns the room between the start of the first passage's name and the months.

@@ -4,6 +4,7 @@ import time
 import ../helpers { between }
 import ../model { Model, long_voyage, random_voyage }
 import ../planner { Itinerary }
+import ../promise { Promise }
 import ../slip { Slip }
 import ../voyage { Passage, Stay, Voyage }
 import ./page
@@ -17,14 +18,14 @@ fn Charted.new(voyage: Voyage, itinerary: Itinerary) -> Charted {
 
 // A short voyage often can't be finished. A long one keeps the itinerary that it was drawn with,
 // since a distant passage's season seldom ends a slip in the best one.
-fn charted(seed: u64) -> Charted {
+fn charted(seed: u64, most_dates: Int = 0) -> Charted {
   var rng = random.new(seed)
   if rng.below(3) == 0 {
-    (long, departures) = long_voyage(edit rng)
+    (long, departures) = long_voyage(edit rng, most_dates)
     return Charted(long, Itinerary { departures, total: Model(long).total(departures) })
   }
 
-  short = random_voyage(edit rng)
+  short = random_voyage(edit rng, most_dates)
   Charted(short, planner.best_itinerary(short))
 }
 
@@ -53,7 +54,7 @@ fn Charted.last_arrival(self) -> Int {
 }
 
 test "the headings run from the start to two months past the last arrival" (seed: u64) {
-  drawn = charted(seed)
+  drawn = charted(seed, most_dates: each(0, 4))
   chart = drawn.chart
   first = drawn.voyage.start.year_month()
   needed = first.months_until(time.Date.from_day_number(drawn.last_arrival()).year_month()) + 1
@@ -63,7 +64,7 @@ test "the headings run from the start to two months past the last arrival" (seed
 }
 
 test "a line marks each new year" (seed: u64) {
-  chart = charted(seed).chart
+  chart = charted(seed, most_dates: each(0, 4)).chart
   expect chart.all("new-year").map(line => chart.day_starting(line.corners()[0].0))
     == chart.months
       .filter(month => month.month == 1)
@@ -71,7 +72,7 @@ test "a line marks each new year" (seed: u64) {
 }
 
 test "each row has its own passage's shade and score under each month" (seed: u64) {
-  Charted { voyage, chart, .. } = charted(seed)
+  Charted { voyage, chart, .. } = charted(seed, most_dates: each(0, 4))
   shades = chart.scale().map(swatch => swatch.attribute("fill"))
   cells = chart.all("cell")
   numbers = chart.all("score")
@@ -132,7 +133,7 @@ test "the legend puts each caption beside its own mark" {
 }
 
 test "each row is hatched on just its own passage's forbidden days" (seed: u64) {
-  Charted { voyage, model, chart, .. } = charted(seed)
+  Charted { voyage, model, chart, .. } = charted(seed, most_dates: each(0, 4))
   var hatched = List.filled(voyage.passages.size, List<Int>())
   for hatching in chart.all("forbidden") {
     row = chart.row_of(hatching)
@@ -151,7 +152,7 @@ test "each row is hatched on just its own passage's forbidden days" (seed: u64) 
 }
 
 test "a season's name is written on its own hatching" (seed: u64) {
-  chart = charted(seed).chart
+  chart = charted(seed, most_dates: each(0, 4)).chart
   for caption in chart.all("season halo") {
     expect chart.all("forbidden").any(hatching => {
       hatching.text == caption.text
@@ -162,7 +163,7 @@ test "a season's name is written on its own hatching" (seed: u64) {
 }
 
 test "the thread crosses each passage's own band, on the planned days" (seed: u64) {
-  drawn = charted(seed)
+  drawn = charted(seed, most_dates: each(0, 4))
   var route: List<Spot> = [Spot { day: drawn.voyage.start.day_number(), level: :above(0) }]
   var departures = List<Spot>()
   for row, day in drawn.itinerary.departures {
@@ -182,7 +183,7 @@ test "the thread crosses each passage's own band, on the planned days" (seed: u6
 }
 
 test "each amber area runs from the planned sailing to the latest one" (seed: u64) {
-  drawn = charted(seed)
+  drawn = charted(seed, most_dates: each(0, 4))
   planned = drawn.itinerary.departures
   var areas = List<List<Spot>>(), bars = List<List<Spot>>()
   for row, slip in drawn.slips() {
@@ -198,7 +199,7 @@ test "each amber area runs from the planned sailing to the latest one" (seed: u6
 }
 
 test "each dotted line ends on the season's last sailing, if that's on the page" (seed: u64) {
-  drawn = charted(seed)
+  drawn = charted(seed, most_dates: each(0, 4))
   var lines = List<List<Spot>>()
   for row, day in drawn.itinerary.departures {
     (leaves, arrives) = drawn.crossing(row, drawn.model.last_departure(row, day) else continue)
@@ -212,7 +213,7 @@ test "each dotted line ends on the season's last sailing, if that's on the page"
 }
 
 test "only the passage that can't be reached is outlined, and only later ones fade" (seed: u64) {
-  drawn = charted(seed)
+  drawn = charted(seed, most_dates: each(0, 4))
   chart = drawn.chart
   blocked = drawn.itinerary.departures.size
   expect chart.all("blocked").map(outline => (chart.row_of(outline), chart.days_under(outline)))
@@ -228,12 +229,16 @@ test "only the passage that can't be reached is outlined, and only later ones fa
     })
 
     expect is_faded == (row > blocked)
+    for line in chart.lines_beside(row) {
+      expect is_faded == chart.all("veil")
+        .any(veil => 0.0 < line.number("y") - veil.number("y") < veil.number("height"))
+    }
   }
 }
 
 // The cells are opaque, and the amber area nearly so.
 test "no mark is painted over, or lies off the page" (seed: u64) {
-  chart = charted(seed).chart
+  chart = charted(seed, most_dates: each(0, 4)).chart
   classes = chart.elements.map(element => element.attribute("class"))
   for (under, over) in [
     ("paper", "cell"),
@@ -268,10 +273,21 @@ test "no mark is painted over, or lies off the page" (seed: u64) {
   )
 }
 
+test "the lines beside the rows don't overlap, however many dates there are" (seed: u64) {
+  chart = charted(seed, most_dates: 9).chart
+  var above = 0.0
+  for row in 0..chart.bands.size {
+    for at, line in chart.lines_beside(row) {
+      expect line.number("y") - above >= if at == 0 { 32.0 } else { 16.0 }
+      above = line.number("y")
+    }
+  }
+}
+
 // A mark with no style would be drawn in solid black, or not at all.
 test "every mark has a style" (seed: u64) {
-  chart = charted(seed).chart
-  style = chart.elements.first_where(element => element.tag == "style")?.text else ""
+  chart = charted(seed, most_dates: each(0, 4)).chart
+  style = chart.elements.filter(element => element.tag == "style").map(sheet => sheet.text).join("")
   styled = Set.of(style.replace(",", " ").words().map(word => copy word))
   for element in chart.elements {
     for class in element.attribute("class").words() {
@@ -292,9 +308,20 @@ fn counted(count: Int, unit: Str) -> Text { count.with_noun(unit, "{unit}s") }
 
 fn per_day(score: Int, days: Int) -> Text { (F64(score) / F64(days)).to_fixed(1) }
 
-fn slip_words(slip: Slip, departure: Int, row: Int) -> Text {
+fn promise_words(promise: Promise) -> Text {
+  "{promise.event.name} {if promise.bound == :latest { "by" } else { "from" }} {written(promise.day)}"
+}
+
+fn date_lines(passage: Passage) -> List<Text> {
+  passage.promises.map(promise => "Must {promise_words(promise)}: {promise.name}".trim_suffix(": "))
+}
+
+fn slip_words(voyage: Voyage, slip: Slip, departure: Int, row: Int) -> Text {
   reason = if slip.limit is :season_of(blamed) {
     if blamed == row { "season closes" } else { "season of passage {blamed + 1}" }
+  } else if slip.limit is :date_of(blamed, date) {
+    whose = if blamed == row { "" } else { "passage {blamed + 1}: " }
+    whose + promise_words(voyage.passages[blamed].promises[date])
   } else {
     "stay limit"
   }
@@ -304,7 +331,7 @@ fn slip_words(slip: Slip, departure: Int, row: Int) -> Text {
 }
 
 test "the words beside a planned passage give its dates, its slip and what ends that" (seed: u64) {
-  drawn = charted(seed)
+  drawn = charted(seed, most_dates: each(0, 4))
   slips = drawn.slips()
   for row, day in drawn.itinerary.departures {
     Passage { name, days, .. } = drawn.voyage.passages[row]
@@ -313,18 +340,18 @@ test "the words beside a planned passage give its dates, its slip and what ends 
       "{row + 1}. {name}",
       "{written(day)} to {written(day + days)} · {counted(days, "day")} · score {score}",
     ]
-    if drawn.is_complete() { words.push(slip_words(slips[row], day, row)) }
+    if drawn.is_complete() { words.push(slip_words(drawn.voyage, slips[row], day, row)) }
     words.push(match drawn.model.last_departure(row, day) {
       some(last) => "Last departure this season: {written(last)}"
       none => "No forbidden season ahead"
     })
 
-    expect drawn.chart.words_beside(row) == words
+    expect drawn.chart.words_beside(row) == words + date_lines(drawn.voyage.passages[row])
   }
 }
 
 test "each stay is given in weeks, where it ends" (seed: u64) {
-  Charted { voyage, itinerary, chart, .. } = charted(seed)
+  Charted { voyage, itinerary, chart, .. } = charted(seed, most_dates: each(0, 4))
   captions = chart.all("stay")
   expect captions.size == itinerary.departures.size
   var arrival: Int = voyage.start.day_number()
@@ -350,7 +377,7 @@ fn ready_words(ready: [Int]) -> Text {
 
 test "the words give just the weeks in which a long voyage was ready" (seed: u64) {
   var rng = random.new(seed)
-  var long = long_voyage(edit rng).0
+  var long = long_voyage(edit rng, most_dates: each(0, 4)).0
   blocked = rng.below(long.passages.size)
   long.passages[blocked].forbidden.push(between("01-01", "12-31"))
 
@@ -362,7 +389,7 @@ test "the words give just the weeks in which a long voyage was ready" (seed: u64
 }
 
 test "the words sum up the voyage, or name the first passage that can't be reached" (seed: u64) {
-  drawn = charted(seed)
+  drawn = charted(seed, most_dates: each(0, 4))
   Charted { voyage, model, chart, .. } = drawn
   planned = drawn.itinerary.departures
   summaries = (chart.all("summary") + chart.all("summary trouble")).map(summary => summary.text)
@@ -372,7 +399,14 @@ test "the words sum up the voyage, or name the first passage that can't be reach
     days = voyage.passages.sum(passage => passage.days)
     total = model.total(planned)
     score = "total score {total.with_commas()}, or {per_day(total, days)} a day"
-    expect summaries == ["{dates} · {counted(days, "day")} at sea · {score}"]
+    free = planner.best_itinerary(model.without_dates()).total
+    cost = if voyage == model.without_dates() {
+      ""
+    } else {
+      " · {free.with_commas()} without the dates"
+    }
+
+    expect summaries == ["{dates} · {counted(days, "day")} at sea · {score}{cost}"]
     return
   }
 
@@ -381,13 +415,18 @@ test "the words sum up the voyage, or name the first passage that can't be reach
   name = voyage.passages[blocked].name
   expect summaries == ["No itinerary: passage {blocked + 1}, {name}, can’t be reached."]
 
-  expect chart.words_beside(blocked) == [
-    "{blocked + 1}. {name}",
-    "Can’t be reached",
-    ready_words(model.ready_days(blocked)),
-    "Every departure meets a forbidden season",
-  ]
+  expect chart.words_beside(blocked)
+    == [
+      "{blocked + 1}. {name}",
+      "Can’t be reached",
+      ready_words(model.ready_days(blocked)),
+      match model.nearest(blocked) {
+        some(miss) => "Misses its dates by {counted(miss.days, "day")} at best, leaving {written(miss.departure)}"
+        none => "Every departure meets a forbidden season"
+      },
+    ] + date_lines(voyage.passages[blocked])
   for row in blocked + 1..voyage.passages.size {
-    expect chart.words_beside(row) == ["{row + 1}. {voyage.passages[row].name}"]
+    later = voyage.passages[row]
+    expect chart.words_beside(row) == ["{row + 1}. {later.name}"] + date_lines(later)
   }
 }

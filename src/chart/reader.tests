@@ -161,16 +161,21 @@ pub fn Element.corners(self) -> List<(F64, F64)> {
   corners
 }
 
-// Returns the lines of text that are left of the months, and level with this row.
-pub fn Chart.words_beside(self, row: Int) -> List<Text> {
+// Returns the lines of text that are left of the months, and level with this row. Its dates may go
+// on below its band, as far as the next one.
+pub fn Chart.lines_beside(self, row: Int) -> List<Element> {
   band = @bands[row]
-  @elements
-    .filter(element => {
-      element.tag == "text"
-        and element.number("x") < @columns[0].from
-        and band.from <= element.number("y") <= band.to + line_height
-    })
-    .map(element => element.text)
+  next = @bands.get(row + 1)?.from else F64.infinity()
+  @elements.filter(element => {
+    lowest = if element.attribute("class") == "promise" { next } else { band.to + line_height }
+    element.tag == "text"
+      and element.number("x") < @columns[0].from
+      and band.from <= element.number("y") <= lowest
+  })
+}
+
+pub fn Chart.words_beside(self, row: Int) -> List<Text> {
+  @lines_beside(row).map(line => line.text)
 }
 
 // Returns the legend's shades, from left to right.

@@ -2,7 +2,7 @@
 import markup
 import time
 import ../voyage { Passage, Score }
-import ./layout { Layout, band_height, band_top, gap_height, px, text_width }
+import ./layout { Layout, band_height, gap_height, px, text_width }
 
 // From sand for the worst score to deep water for the best. They also darken steadily, so they can
 // be told apart without color.
@@ -21,8 +21,8 @@ fn month_edges(layout: Layout, month: time.YearMonth) -> (F64, F64) {
 
 // Names the months above the first band and below the last, with a line at each new year.
 pub fn calendar(layout: Layout, rows: Int) -> Html {
-  top = band_top(0) - gap_height - 6
-  bottom = band_top(rows) + 4
+  top = layout.band_top(0) - gap_height - 6
+  bottom = layout.band_top(rows) + 4
   var marks = List<Html>()
   for month in layout.months() {
     (left, right) = month_edges(layout, month)
@@ -85,7 +85,7 @@ fn hatching(layout: Layout, closure: Closure, top: Int) -> Html {
 }
 
 pub fn band(layout: Layout, passage: Passage, row: Int) -> Html {
-  top = band_top(row)
+  top = layout.band_top(row)
   var cells = List<Html>()
   for month in layout.months() {
     (left, right) = month_edges(layout, month)
@@ -101,7 +101,7 @@ pub fn band(layout: Layout, passage: Passage, row: Int) -> Html {
 
 // These are apart from the band, so that they can go on top of a slip's shading.
 pub fn score_numbers(layout: Layout, passage: Passage, row: Int) -> Html {
-  y = band_top(row) + band_height - 5
+  y = layout.band_top(row) + band_height - 5
   var numbers = List<Html>()
   for month in layout.months() {
     (left, right) = month_edges(layout, month)

@@ -1,7 +1,9 @@
 import ../helpers { between, date, day, passage }
 import ../season { Season }
 
-fn year_from(first: Str) -> Layout { Layout.covering(date(first), date(first), left: 100) }
+fn year_from(first: Str) -> Layout {
+  Layout.covering(date(first), date(first), left: 100, passages: [passage(0, 0, days: 1)])
+}
 
 test "a band has each month's score and shade, from the month of the start" {
   leg = passage(0, 0, days: 1, scores: [0, 1, 2, 3, 4, 5, 6, 7, 8, 9, 10, 10])

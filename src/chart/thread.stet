@@ -2,24 +2,24 @@
 import markup
 import ../slip { Slip, last_departure }
 import ../voyage { Passage, Voyage }
-import ./layout { Layout, band_height, band_top, gap_height, px }
+import ./layout { Layout, band_height, gap_height, line_height, px }
 
-fn port_level(row: Int) -> Int { band_top(row) - gap_height / 2 }
+fn port_level(layout: Layout, row: Int) -> Int { layout.band_top(row) - gap_height / 2 }
 
 // The caption goes beyond the end of the stay, where there's room for it however short that is.
 fn stay_caption(layout: Layout, weeks: Int, departure: Int, row: Int) -> Html {
   x = px(layout.noon(departure) + 8.0)
-  "<text class='stay' x='{x}' y='{port_level(row) + 4}'>{weeks.with_noun("week", "weeks")} in port</text>"
+  "<text class='stay' x='{x}' y='{port_level(layout, row) + 4}'>{weeks.with_noun("week", "weeks")} in port</text>"
 }
 
 pub fn route(layout: Layout, voyage: Voyage, departures: [Int]) -> Html {
   start = px(layout.noon(voyage.start.day_number()))
-  var path = "M{start} {port_level(0)}", marks = List<Html>()
+  var path = "M{start} {port_level(layout, 0)}", marks = List<Html>()
   for row, departure in departures {
-    top = band_top(row)
+    top = layout.band_top(row)
     leaves = px(layout.noon(departure))
     arrives = px(layout.noon(departure + voyage.passages[row].days))
-    path += " H{leaves} V{top} L{arrives} {top + band_height} V{port_level(row + 1)}"
+    path += " H{leaves} V{top} L{arrives} {top + band_height} V{port_level(layout, row + 1)}"
     marks.push(stay_caption(layout, voyage.stay_weeks(departures, row), departure, row))
     marks.push("<circle class='departure' cx='{leaves}' cy='{top}' r='4.5'/>")
   }
@@ -27,8 +27,8 @@ pub fn route(layout: Layout, voyage: Voyage, departures: [Int]) -> Html {
   end = px(layout.noon(voyage.stay_start(departures, departures.size)))
   """
     <path class='route-edge' d='{path}'/><path class='route' d='{path}'/>{marks}
-    <circle class='terminus' cx='{start}' cy='{port_level(0)}' r='4'/>
-    <circle class='terminus' cx='{end}' cy='{port_level(departures.size)}' r='4'/>
+    <circle class='terminus' cx='{start}' cy='{port_level(layout, 0)}' r='4'/>
+    <circle class='terminus' cx='{end}' cy='{port_level(layout, departures.size)}' r='4'/>
 
     """
 }
@@ -37,7 +37,7 @@ pub fn route(layout: Layout, voyage: Voyage, departures: [Int]) -> Html {
 // departure.
 pub fn slip_area(layout: Layout, passage: Passage, departure: Int, slip: Slip, row: Int) -> Html {
   if slip.weeks == 0 { return "" }
-  top = band_top(row)
+  top = layout.band_top(row)
   bottom = top + band_height
   latest = departure + 7 * slip.weeks
   [leaves, arrives, leaves_late, arrives_late] = [
@@ -57,7 +57,7 @@ pub fn slip_area(layout: Layout, passage: Passage, departure: Int, slip: Slip, r
 pub fn last_chance(layout: Layout, passage: Passage, departure: Int, row: Int) -> Html {
   last = last_departure(passage, departure) else return ""
   if last + passage.days > layout.last_day() { return "" }
-  top = band_top(row)
+  top = layout.band_top(row)
   leaves = px(layout.noon(last))
   arrives = px(layout.noon(last + passage.days))
   """
@@ -69,7 +69,7 @@ pub fn last_chance(layout: Layout, passage: Passage, departure: Int, row: Int) -
 
 // Outlines the passage that can't be reached, and draws each way that it was tried.
 pub fn dead_end(layout: Layout, passage: Passage, refused: [Int], row: Int) -> Html {
-  top = band_top(row)
+  top = layout.band_top(row)
   var tries = List<Html>()
   for departure in refused {
     leaves = px(layout.noon(departure))
@@ -83,6 +83,7 @@ pub fn dead_end(layout: Layout, passage: Passage, refused: [Int], row: Int) -> H
 }
 
 // Fades a passage that comes after the one that can't be reached.
-pub fn veil(layout: Layout, row: Int) -> Html {
-  "<rect class='veil' x='0' y='{band_top(row) - 10}' width='{px(layout.right())}' height='{band_height + 20}'/>\n"
+pub fn veil(layout: Layout, passage: Passage, row: Int) -> Html {
+  height = band_height + 20 + line_height * passage.promises.size
+  "<rect class='veil' x='0' y='{layout.band_top(row) - 10}' width='{px(layout.right())}' height='{height}'/>\n"
 }

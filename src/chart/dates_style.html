@@ -1,0 +1,3 @@
+<style>
+  .promise { fill: #6a2c91 }
+</style>
