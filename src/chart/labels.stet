@@ -103,7 +103,7 @@ fn dead_end(itinerary: Itinerary) -> List<Label> {
   ]
 }
 
-fn promise_line(promise: Promise) -> Text {
+pub fn promise_line(promise: Promise) -> Text {
   name = if promise.name.is_empty() { "" } else { ": {promise.name}" }
   "Must {promise_text(promise)}{name}"
 }

@@ -1,42 +1,45 @@
 // Where days and rows are on the page. Time runs to the right, and the passages run down.
 import time
 import unicode
-import ../voyage { Passage }
+import ../voyage { Voyage }
 
 pub const margin = 28
 pub const band_height = 50
 pub const gap_height = 30   // between two bands, where the stay in port is drawn
 pub const line_height = 16  // of the words beside a band
-const first_band_top = 198
+pub const lane_height = 13  // for the mark of one date, above or below a band
+pub const legend_line_height = 22
+const first_row_top = 198
 const min_timeline_width = 1000
 
+// The marks of the dates to leave go between `top` and the band.
+pub data Row { top: Int, band_top: Int }
+
 // The timeline has every month from `first_month` to `last_month`, and begins at `left`.
-// `band_tops` has one more item than there are passages, for where another would go.
+// `rows` has one more item than there are passages, for where another would go.
 pub data Layout {
   first_month: time.YearMonth,
   last_month: time.YearMonth,
   left: Int,
-  band_tops: List<Int>,
+  rows: List<Row>,
 }
 
 // Each of a passage's dates adds a line to the words beside it, which pushes the later rows down.
-fn stack_bands(passages: [Passage]) -> List<Int> {
-  var tops = List<Int>(), top = first_band_top
-  for passage in passages {
-    tops.push(top)
-    top += band_height + gap_height + line_height * passage.promises.size
+// That also leaves room below the band to mark its dates to arrive. The legend has a line for them.
+fn stack_rows(voyage: Voyage) -> List<Row> {
+  var rows = List<Row>(), top = first_row_top
+  if voyage.has_dates() { top += legend_line_height }
+  for passage in voyage.passages {
+    band_top = top + lane_height * passage.promises.count(promise => promise.event == :leave)
+    rows.push(Row { top, band_top })
+    top = band_top + band_height + gap_height + line_height * passage.promises.size
   }
 
-  tops + [top]
+  rows + [Row { top, band_top: top }]
 }
 
 // Covers these days and two months more, and at least a year, so that every season is seen.
-pub fn Layout.covering(
-  first: time.Date,
-  last: time.Date,
-  left: Int,
-  passages: [Passage],
-) -> Layout {
+pub fn Layout.covering(first: time.Date, last: time.Date, left: Int, voyage: Voyage) -> Layout {
   first_month = first.year_month()
   later_months = max(first_month.months_until(last.year_month()) + 2, 11)
   end_of_calendar = time.YearMonth { year: 9999, month: 12 }
@@ -44,7 +47,7 @@ pub fn Layout.covering(
     first_month,
     last_month: first_month.plus_months(later_months) else end_of_calendar,
     left,
-    band_tops: stack_bands(passages),
+    rows: stack_rows(voyage),
   }
 }
 
@@ -62,7 +65,8 @@ pub fn Layout.edge(self, day: Int) -> F64 { F64(@left) + F64(day - @first_day())
 pub fn Layout.noon(self, day: Int) -> F64 { @edge(day) + @day_width() / 2.0 }
 pub fn Layout.right(self) -> F64 { @edge(@last_day() + 1) }
 
-pub fn Layout.band_top(self, row: Int) -> Int { @band_tops[row] }
+pub fn Layout.row_top(self, row: Int) -> Int { @rows[row].top }
+pub fn Layout.band_top(self, row: Int) -> Int { @rows[row].band_top }
 
 pub fn px(x: F64) -> Text { x.to_fixed(1) }
 

@@ -1,17 +1,23 @@
 // The key to the chart's marks.
 import markup
-import ./layout { margin, text_width }
+import ../planner { Itinerary }
+import ./date_marks { arrow }
+import ./layout { legend_line_height, margin, text_width }
 import ./seasons { shade }
 
 const top = 92
 
-table Entry      | width: Int | caption: Str {
-  scores         | 154        | "weather score"
-  forbidden      | 28         | "forbidden season"
-  route          | 28         | "itinerary"
-  slip           | 28         | "room to slip"
-  last_departure | 28         | "last departure this season"
-  refused        | 28         | "departure that meets a forbidden season"
+table Entry         | width: Int | caption: Str {
+  scores            | 154        | "weather score"
+  forbidden         | 28         | "forbidden season"
+  route             | 28         | "itinerary"
+  slip              | 28         | "room to slip"
+  last_departure    | 28         | "last departure this season"
+  refused           | 28         | "departure that meets a forbidden season"
+  refused_or_missed | 28         | "departure that meets a forbidden season or misses a date"
+  from_date         | 20         | "leave (above a row) or arrive (below it) on or after this day"
+  by_date           | 20         | "leave (above a row) or arrive (below it) on or before this day"
+  nearest           | 28         | "safe departure that comes nearest"
 }
 
 fn score_scale() -> List<Html> {
@@ -35,20 +41,41 @@ fn sample(entry: Entry) -> Html {
     :slip =>
       "<rect class='slip-area key' width='28' height='14'/><path class='slip key' d='M0 2H28'/>"
     :last_departure => "<path class='last-chance key' d='M0 7H24'/><circle class='last-departure key' cx='24' cy='7' r='3'/>"
-    :refused => "<path class='refused-route key' d='M14 2L24 14'/><circle class='refused key' cx='14' cy='2' r='3'/>"
+    :from_date => "<path class='from-date key' d='{arrow(:earliest, 2.0, 7)}'/>"
+    :by_date => "<path class='by-date key' d='{arrow(:latest, 18.0, 7)}'/>"
+    :nearest => "<path class='nearest-route key' d='M14 2L24 14'/><circle class='nearest key' cx='14' cy='2' r='4.5'/>"
+    :refused | :refused_or_missed => "<path class='refused-route key' d='M14 2L24 14'/><circle class='refused key' cx='14' cy='2' r='3'/>"
   }
 }
 
-// Only a complete itinerary has slips, and only an incomplete one has refused departures.
-pub fn draw(is_complete: Bool) -> Html {
-  unused: Entry = if is_complete { :refused } else { :slip }
-  var entries = List<Html>(), x = margin
-  for entry in Entry.all {
-    if entry == unused { continue }
+fn line(entries: [Entry], y: Int) -> Html {
+  var keys = List<Html>(), x = margin
+  for entry in entries {
     caption: Html = "<text x='{entry.width + 7}' y='11'>{entry.caption}</text>"
-    entries.push("<g transform='translate({x} {top})'>{sample(entry)}{caption}</g>")
+    keys.push("<g transform='translate({x} {y})'>{sample(entry)}{caption}</g>")
     x += entry.width + text_width(entry.caption, 12) + 22
   }
 
-  "<g>{entries}</g>\n"
+  "<g>{keys}</g>\n"
+}
+
+// Only a complete itinerary has slips, and only an incomplete one has refused departures. The marks
+// for dates have a second line.
+pub fn draw(itinerary: Itinerary, has_dates: Bool) -> Html {
+  var first: List<Entry> = [:scores, :forbidden, :route]
+  var second: List<Entry> = [:from_date, :by_date]
+  if itinerary.refused.is_empty() {
+    first += [:slip, :last_departure]
+  } else if itinerary.nearest is none {
+    first += [:last_departure, :refused]
+  } else {
+    first += [:last_departure, :refused_or_missed]
+    second.push(:nearest)
+  }
+
+  if has_dates {
+    "{line(first, top)}{line(second, top + legend_line_height)}"
+  } else {
+    line(first, top)
+  }
 }

@@ -4,6 +4,7 @@ import time
 import ../planner { Itinerary }
 import ../slip { Slip }
 import ../voyage { Voyage }
+import ./date_marks
 import ./labels
 import ./layout { Layout, margin, px, text_width }
 import ./legend
@@ -41,15 +42,18 @@ pub fn svg(voyage: Voyage, itinerary: Itinerary) -> Text {
   label_width =
     rows.flat_map(lines => lines.map(line => line.width())).max() else panic("every row has a name")
   last_day = last_day_shown(voyage, itinerary, slips)
+
+  // An arrow on the first day points out of the months, toward the words.
+  clearance = 12 + if voyage.has_dates() { date_marks.arrow_length } else { 0 }
   layout = Layout.covering(
     voyage.start,
     time.Date.from_day_number(last_day),
-    margin + label_width + 12,
-    voyage.passages,
+    margin + label_width + clearance,
+    voyage,
   )
 
   var parts: List<Html> = [
-    legend.draw(itinerary.refused.is_empty()),
+    legend.draw(itinerary, voyage.has_dates()),
     seasons.calendar(layout, rows.size),
   ]
   for row, passage in voyage.passages {
@@ -66,14 +70,25 @@ pub fn svg(voyage: Voyage, itinerary: Itinerary) -> Text {
   reached = departures.size
   if voyage.passages.get(reached) is some(blocked) {
     parts.push(thread.dead_end(layout, blocked, itinerary.refused, reached))
-    for row in reached + 1..rows.size { parts.push(thread.veil(layout, voyage.passages[row], row)) }
+    if itinerary.nearest is some(miss) {
+      parts.push(thread.nearest(layout, blocked, miss.departure, reached))
+    }
+
+    for row in reached + 1..rows.size {
+      parts.push(date_marks.draw(layout, voyage.passages[row], row))
+      parts.push(thread.veil(layout, row))
+    }
   }
 
+  // A date that's only just met is on the route, so the marks that don't fade go over that.
   parts.push(thread.route(layout, voyage, departures))
+  for row, passage in voyage.passages.first_items(reached + 1) {
+    parts.push(date_marks.draw(layout, passage, row))
+  }
 
   heading_width = max(text_width(voyage.title, 30), text_width(summary.text, 15))
   width = px(max(layout.right(), F64(margin + heading_width)) + F64(2 * margin))
-  height = layout.band_top(rows.size) + 2 * margin
+  height = layout.row_top(rows.size) + 2 * margin
   styles: List<Html> = if voyage.has_dates() { [style, dates_style] } else { [style] }
   page: Html = """
     <svg xmlns="http://www.w3.org/2000/svg" width="{width}" height="{height}" viewBox="0 0 {width} {height}">

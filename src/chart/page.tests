@@ -119,6 +119,23 @@ test "the words list each date, and say what the dates cost or how near we come"
   expect late.contains(">Misses its dates by 1 day at best, leaving 11 Feb 2027<")
 }
 
+test "dates add no months, and only those among the months are marked" {
+  dates = [
+    promised(:leave, :earliest, "2026-12-31"),
+    promised(:leave, :earliest, "2027-01-01"),
+    promised(:arrive, :latest, "2027-12-31"),
+    promised(:arrive, :latest, "2028-01-01"),
+  ]
+  chart = Chart(chart_of(voyage_from("2027-01-15", [passage(0, 0, days: 3, promises: dates)])))
+  expect chart.months.size == 12 and chart.all("promise").size == 4
+  expect chart.arrows().map(arrow => arrow.spot.day) == [day("2027-01-01"), day("2027-12-31")]
+}
+
+test "a chart with no dates has no style or legend for them" {
+  chart = chart_of(voyage_from("2027-01-01", [passage(0, 4, days: 3)]))
+  expect chart.count("<style>") == 1 and not chart.contains("date")
+}
+
 test "there's room for a date's name in the widest of letters" {
   // Each of these is 11.33 pixels wide in Arial at 12 pixels, and what comes before them is 147.
   name = "W".repeat(each(10, 40, 400))

@@ -8,7 +8,7 @@ import ../promise { Promise }
 import ../slip { Slip }
 import ../voyage { Passage, Stay, Voyage }
 import ./page
-import ./reader { Chart, Spot, month_names }
+import ./reader { Chart, Level, Span, Spot, month_names }
 
 data Charted { voyage: Voyage, itinerary: Itinerary, model: Model, chart: Chart }
 
@@ -113,9 +113,9 @@ test "a better score has a darker shade" {
 
 test "the legend puts each caption beside its own mark" {
   var keys = Set<(Text, Text)>()
-  for seed in 0..20 {
+  for seed in 0..40 {
     var mark = ""
-    for element in charted(u64(seed)).chart.elements {
+    for element in charted(u64(seed / 2), most_dates: 4 * (seed % 2)).chart.elements {
       class = element.attribute("class")
       if class.ends_with(" key") { mark = class.trim_suffix(" key") }
       if element.tag == "text" and class.is_empty() { keys.add((mark, element.text)) }
@@ -123,10 +123,14 @@ test "the legend puts each caption beside its own mark" {
   }
 
   expect keys.keys().sorted() == [
+    ("by-date", "leave (above a row) or arrive (below it) on or before this day"),
     ("departure", "itinerary"),
     ("forbidden", "forbidden season"),
+    ("from-date", "leave (above a row) or arrive (below it) on or after this day"),
     ("last-departure", "last departure this season"),
+    ("nearest", "safe departure that comes nearest"),
     ("refused", "departure that meets a forbidden season"),
+    ("refused", "departure that meets a forbidden season or misses a date"),
     ("score", "weather score"),
     ("slip", "room to slip"),
   ]
@@ -210,6 +214,60 @@ test "each dotted line ends on the season's last sailing, if that's on the page"
 
   expect drawn.chart.lines("last-chance") == lines
   expect drawn.chart.dots("last-departure") == lines.map(line => line[1])
+}
+
+test "each date among the months is marked on its day and row, and points the way it allows" (
+  seed: u64,
+) {
+  Charted { voyage, chart, .. } = charted(seed, most_dates: each(0, 4))
+  var expected = List<(Spot, Bool, Text)>()
+  for row, passage in voyage.passages {
+    for at, promise in passage.promises {
+      if not chart.first_day() <= promise.day <= chart.last_day() { continue }
+      level = Level.above(if promise.event == :leave { row } else { row + 1 })
+      expected.push(
+        (Spot { day: promise.day, level }, promise.bound == :earliest, date_lines(passage)[at])
+      )
+    }
+  }
+
+  found = chart.arrows().map(arrow => (arrow.spot, arrow.points_later, arrow.tooltip))
+  expect found.size == expected.size
+  for mark in expected {
+    expect found.count(other => other == mark) == expected.count(other => other == mark)
+  }
+}
+
+test "a date's mark has a lane to itself, on its own band's side of the stay in port" (seed: u64) {
+  chart = charted(seed, most_dates: 9).chart
+  arrows = chart.arrows()
+  texts =
+    chart.elements.filter(text => text.tag == "text" and text.number("x") >= chart.columns[0].from)
+  for at, arrow in arrows {
+    Span { from, to } = arrow.down
+    expect arrows[..at].all(other => other.down.to < from or to < other.down.from)
+    expect chart.bands.all(band => band.to < from or to < band.from - 5.0)
+    expect texts.all(text => text.number("y") + 2.0 < from or to < text.number("y") - 10.0)
+    expect arrow.across.to < chart.elements[0].number("width")
+
+    :above(row) = arrow.spot.level else panic("it's on a band")
+    if chart.all("stay").get(row) is some(stay) {
+      expect (stay.number("y") < from) == arrow.tooltip.starts_with("Must leave")
+    }
+  }
+}
+
+test "the nearest miss is picked out among the refused departures" (seed: u64) {
+  drawn = charted(seed, most_dates: 4)
+  blocked = drawn.itinerary.departures.size
+  var lines = List<List<Spot>>()
+  if not drawn.is_complete() and drawn.model.nearest(blocked) is some(miss) {
+    (leaves, arrives) = drawn.crossing(blocked, miss.departure)
+    lines.push([leaves, arrives])
+  }
+
+  expect drawn.chart.lines("nearest-route") == lines
+  expect drawn.chart.dots("nearest") == lines.map(line => line[0])
 }
 
 test "only the passage that can't be reached is outlined, and only later ones fade" (seed: u64) {

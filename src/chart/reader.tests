@@ -161,6 +161,24 @@ pub fn Element.corners(self) -> List<(F64, F64)> {
   corners
 }
 
+// A date's mark is a bar, and then an arrow from the middle of that. `across` and `down` are its
+// extent.
+pub data Arrow { spot: Spot, points_later: Bool, tooltip: Text, across: Span, down: Span }
+
+pub fn Chart.arrows(self) -> List<Arrow> {
+  marks = @elements.filter(element => element.attribute("class") is "from-date" | "by-date")
+  marks.map(mark => {
+    [(x, top), (_, bottom), (_, y), (tip, _), ..] = mark.corners() else panic("it isn't an arrow")
+    Arrow {
+      spot: @spot(x, y),
+      points_later: tip > x,
+      tooltip: mark.text,
+      across: Span { from: min(x, tip), to: max(x, tip) },
+      down: Span { from: top, to: bottom },
+    }
+  })
+}
+
 // Returns the lines of text that are left of the months, and level with this row. Its dates may go
 // on below its band, as far as the next one.
 pub fn Chart.lines_beside(self, row: Int) -> List<Element> {

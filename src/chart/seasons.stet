@@ -21,8 +21,8 @@ fn month_edges(layout: Layout, month: time.YearMonth) -> (F64, F64) {
 
 // Names the months above the first band and below the last, with a line at each new year.
 pub fn calendar(layout: Layout, rows: Int) -> Html {
-  top = layout.band_top(0) - gap_height - 6
-  bottom = layout.band_top(rows) + 4
+  top = layout.row_top(0) - gap_height - 6
+  bottom = layout.row_top(rows) + 4
   var marks = List<Html>()
   for month in layout.months() {
     (left, right) = month_edges(layout, month)

@@ -2,9 +2,9 @@
 import markup
 import ../slip { Slip, last_departure }
 import ../voyage { Passage, Voyage }
-import ./layout { Layout, band_height, gap_height, line_height, px }
+import ./layout { Layout, band_height, gap_height, px }
 
-fn port_level(layout: Layout, row: Int) -> Int { layout.band_top(row) - gap_height / 2 }
+fn port_level(layout: Layout, row: Int) -> Int { layout.row_top(row) - gap_height / 2 }
 
 // The caption goes beyond the end of the stay, where there's room for it however short that is.
 fn stay_caption(layout: Layout, weeks: Int, departure: Int, row: Int) -> Html {
@@ -82,8 +82,21 @@ pub fn dead_end(layout: Layout, passage: Passage, refused: [Int], row: Int) -> H
   "<rect class='blocked' x='{layout.left}' y='{top}' width='{width}' height='{band_height}'/>{tries}\n"
 }
 
+// Picks out the refused departure that comes nearest to the passage's dates.
+pub fn nearest(layout: Layout, passage: Passage, departure: Int, row: Int) -> Html {
+  top = layout.band_top(row)
+  leaves = px(layout.noon(departure))
+  arrives = px(layout.noon(departure + passage.days))
+  """
+    <path class='nearest-route' d='M{leaves} {top} L{arrives} {top + band_height}'/>
+    <circle class='nearest' cx='{leaves}' cy='{top}' r='4.5'/>
+
+    """
+}
+
 // Fades a passage that comes after the one that can't be reached.
-pub fn veil(layout: Layout, passage: Passage, row: Int) -> Html {
-  height = band_height + 20 + line_height * passage.promises.size
-  "<rect class='veil' x='0' y='{layout.band_top(row) - 10}' width='{px(layout.right())}' height='{height}'/>\n"
+pub fn veil(layout: Layout, row: Int) -> Html {
+  top = layout.row_top(row) - 10
+  height = layout.row_top(row + 1) - 20 - top
+  "<rect class='veil' x='0' y='{top}' width='{px(layout.right())}' height='{height}'/>\n"
 }
