@@ -1,4 +1,8 @@
+import random
+import ./chart/page
+import ./chart/reader { Chart, month_names }
 import ./helpers { between, passage, promised, voyage_from }
+import ./model { long_voyage, random_voyage }
 
 fn list_of(trip: Voyage) -> Text { text(trip, planner.best_itinerary(trip)) }
 
@@ -23,4 +27,75 @@ test "a season is blamed if every departure meets one, even if they miss a date 
   closed = passage(0, 4, days: 1, forbidden: [between("01-01", "03-01")], promises: dates)
   expect list_of(voyage_from("2027-01-01", [closed]))
     == "No itinerary: passage 1 always meets a forbidden season\n"
+}
+
+// Rewrites the chart's "7 Jun 2027" as 2027-06-07.
+fn in_figures(text: Str) -> Text {
+  [day, month, year] = text.words().list() else panic("that isn't a date")
+  number = month_names.find(month) else panic("that isn't a month")
+  "{year}-{(number + 1).zero_pad(2)}-{day.pad_start(2, '0')}"
+}
+
+fn after(text: Str, lead: Str) -> Text {
+  text.cut_text(lead).1 else panic("some words are missing")
+}
+
+fn slip_from_chart(words: Str, number: Int) -> Text {
+  weeks: Text = if words.starts_with("Can’t") {
+    "0 weeks"
+  } else {
+    after(words, "slip ").cut(',').0
+  }
+
+  blamed = after(words, "(").trim_suffix(")")
+  reason: Text = match blamed.words().list() {
+    ["stay", "limit"] => blamed
+    ["season", "closes"] => "passage {number}: season"
+    ["season", "of", "passage", other] => "passage {other}: season"
+    ["passage", other, event, ..] => "passage {other} {event} by {in_figures(after(blamed, "by "))}"
+    [event, ..] => "passage {number}: {event} by {in_figures(after(blamed, "by "))}"
+    [] => panic("nothing is blamed")
+  }
+
+  "slip {weeks} ({reason})"
+}
+
+// Copies the plan off the picture: the days from its line, and the rest from its words.
+fn list_from_chart(chart: Chart) -> List<Text> {
+  route = chart.lines("route")[0]
+  stays = chart.all("stay").map(caption => copy caption.text.trim_suffix(" in port"))
+  summary = chart.all("summary").first()?.text
+  var lines = List<Text>()
+  for row, stay in stays {
+    words = chart.words_beside(row)
+    (leaves, arrives) = (date(route[4 * row + 2].day), date(route[4 * row + 3].day))
+    slip = if summary is none { "" } else { ", {slip_from_chart(words[2], row + 1)}" }
+    lines.push("{words[0]}: stay {stay}, leave {leaves}, arrive {arrives}{slip}")
+  }
+
+  if summary is some(words) {
+    parts = words.replace(",", "").split_text(" · ").list()
+    cost = if parts.get(3) is some(free) { " ({free})" } else { "" }
+    return lines + ["Total score {after(parts[2], "score ").cut(' ').0}{cost}"]
+  }
+
+  blocked = after(chart.all("summary trouble")[0].text, "passage ").cut(',').0
+  why = chart.words_beside(stays.size)[3]
+  ending: Text = if chart.dots("nearest").first() is some(dot) {
+    "misses its dates by {after(why, "by ").cut_text(" at").0.replace(",", "")} at best, leaving {date(dot.day)}"
+  } else {
+    expect why == "Every departure meets a forbidden season"
+    "always meets a forbidden season"
+  }
+
+  lines + ["No itinerary: passage {blocked} {ending}"]
+}
+
+test "the list and the chart tell the same plan" (seed: u64) {
+  var rng = random.new(seed)
+  most_dates = each(0, 4)
+  for drawn in [random_voyage(edit rng, most_dates), long_voyage(edit rng, most_dates).0] {
+    chart = Chart(page.svg(drawn, planner.best_itinerary(drawn)))
+    expect list_of(drawn) == list_from_chart(chart).join("\n") + "\n"
+  }
 }
