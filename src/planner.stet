@@ -210,5 +210,25 @@ pub fn best_itinerary(voyage: Voyage) -> Itinerary {
 
 // Returns the best total if nothing had been promised, or none if nothing was.
 pub fn total_without_dates(voyage: Voyage) -> Int? {
-  if voyage.has_dates() { best_itinerary(voyage.without_dates()).total } else { none }
+  claim (result is none) == every passage in voyage.passages { passage.promises.is_empty() }
+
+  // It's the best of the same voyage with no dates, which is never worse than one that meets them.
+  claim if result is some(total) { total == best_itinerary(voyage.without_dates()).total }
+  claim every rival: List<Int> {
+    if result is some(total) and is_legal(voyage, rival) and rival.size == voyage.passages.size {
+      total_score(voyage, rival) <= total
+    }
+  }
+
+  if not voyage.has_dates() { return none }
+  free = voyage.without_dates()
+  prove every rival: List<Int> {
+    if is_legal(voyage, rival) {
+      is_legal(free, rival) and total_score(free, rival) == total_score(voyage, rival)
+    }
+  } by {
+    dates_only_restrict(voyage, free, rival)
+  }
+
+  best_itinerary(free).total
 }

@@ -4,8 +4,8 @@ part proofs/slip
 
 import ./promise { is_kept }
 import ./voyage {
-  Passage, Voyage, arrival_before, ends_in_calendar, is_forbidden, is_legal, is_safe, last_day,
-  meets_dates,
+  Passage, Voyage, arrival_before, ends_in_calendar, is_allowed_departure, is_forbidden, is_legal,
+  is_safe, last_day, meets_dates,
 }
 
 // What a longer delay would break: the stay's maximum, or a season or a date of the passage at this
@@ -35,6 +35,10 @@ pub spec fn is_same_season(passage: Passage, planned: Int, actual: Int) -> Bool 
   every day in min(planned, actual)..=max(planned, actual) + passage.days {
     not is_forbidden(passage, day)
   }
+}
+
+pub spec fn keeps_plan(passage: Passage, planned: Int, actual: Int) -> Bool {
+  is_same_season(passage, planned, actual) and meets_dates(passage, actual)
 }
 
 // `actual` keeps to the plan until this passage, leaves this many weeks late, and still finishes
@@ -102,10 +106,8 @@ pub spec fn is_first_missed_date(passage: Passage, departure: Int, date: Int) ->
 pub spec fn blames_rightly(voyage: Voyage, planned: [Int], index: Int, slip: Slip) -> Bool {
   if not 0 <= index < planned.size <= voyage.passages.size { return false }
   late = catching_up(voyage, planned, index, slip.weeks + 1)
-  first_missed = range_list(0, planned.size).find_where(at => {
-    passage = voyage.passages[at]
-    not (is_same_season(passage, planned[at], late[at]) and meets_dates(passage, late[at]))
-  })
+  first_missed = range_list(0, planned.size)
+    .find_where(at => not keeps_plan(voyage.passages[at], planned[at], late[at]))
 
   match slip.limit {
     :season_of(blamed) => first_missed == blamed
@@ -149,9 +151,17 @@ fn tighter(nearer: Slip?, further: Slip?) -> Slip? {
 
 // Returns the slip that the passage's own season and dates allow, or none if they allow any.
 fn own_slip(passage: Passage, departure: Int, index: Int) -> Slip? {
+  claim if is_allowed_departure(passage, departure) {
+    is_own_slip(passage, index, departure, passage.promises.size, result)
+  }
+
   var slip = last_departure(passage, departure)
     .map(last => Slip { weeks: (last - departure) / 7, limit: :season_of(index) })
   for date, promise in passage.promises {
+    invariant if is_allowed_departure(passage, departure) {
+      is_own_slip(passage, index, departure, date, slip)
+    }
+
     if promise.bound == :earliest { continue }
     weeks = promise.margin(departure, departure + passage.days) / 7
     slip = tighter(slip, Slip { weeks, limit: :date_of(index, date) })
@@ -198,11 +208,17 @@ pub fn slips(voyage: Voyage, departures: [Int]) -> List<Slip> {
 
     departure = departures[index]
     stayed = voyage.stay_weeks(departures, index)
-    by_passages = tighter(own_slip(passage, departure, index), onward)
+    own = own_slip(passage, departure, index)
+    by_passages = tighter(own, onward)
     by_stay = Slip { weeks: passage.stay.max_weeks - stayed, limit: :longest_stay }
     last_first.push(
       if by_passages is some(slip) and slip.weeks <= by_stay.weeks { slip } else { by_stay }
     )
+    proof if is_legal(voyage, departures) {
+      allowances_join(voyage, departures, index, own, onward)
+      slip_is_exact(voyage, departures, index, by_passages, last_first[last_first.size - 1])
+    }
+
     onward =
       by_passages.map(slip => Slip { ..slip, weeks: slip.weeks + stayed - passage.stay.min_weeks })
   }

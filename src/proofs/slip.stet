@@ -5,18 +5,59 @@
 // could.
 part of slip
 
-// With this lag, the passage still sails in its planned season.
-spec fn bears(voyage: Voyage, planned: [Int], at: Int, lag: Int) -> Bool {
-  if not 0 <= at < min(planned.size, voyage.passages.size) { return true }
-  passage = voyage.passages[at]
-  late = planned[at] + 7 * (lag - spare_weeks(voyage, planned, at + 1))
-  is_open(passage, planned[at], late + passage.days)
+// Leaving on this day misses none of the `by` dates, which are all that a delay can miss.
+spec fn meets_deadlines(passage: Passage, departure: Int) -> Bool {
+  every promise in passage.promises {
+    promise.bound == :earliest or is_kept(promise, departure, departure + passage.days)
+  }
 }
 
-// From `first` on, `blamed` is the first passage that doesn't bear this lag.
-spec fn breaks_at(voyage: Voyage, planned: [Int], first: Int, lag: Int, blamed: Int) -> Bool {
-  first <= blamed < planned.size
-    and not bears(voyage, planned, blamed, lag)
+// Leaving on the day `late`, the passage still sails in its planned season, and by its dates.
+spec fn can_wait(passage: Passage, planned: Int, late: Int) -> Bool {
+  is_open(passage, planned, late + passage.days) and meets_deadlines(passage, late)
+}
+
+// `limit` is the first thing that the passage at `index` misses by leaving on the day `late`.
+spec fn is_first_miss(passage: Passage, index: Int, planned: Int, late: Int, limit: Limit) -> Bool {
+  keeps_season = is_open(passage, planned, late + passage.days)
+  late > planned and match limit {
+    :longest_stay => false
+    :season_of(blamed) => blamed == index and not keeps_season
+    :date_of(blamed, date) => blamed == index
+      and keeps_season
+      and is_first_missed_date(passage, late, date)
+      and passage.promises[date].bound == :latest
+  }
+}
+
+// The passage's season and its first `count` dates allow just this slip, or any if it's none.
+spec fn is_own_slip(passage: Passage, index: Int, planned: Int, count: Int, own: Slip?) -> Bool {
+  if not 0 <= count <= passage.promises.size { return false }
+  slip = own
+    else return is_open(passage, planned, last_day)
+      and every date in 0..count { passage.promises[date].bound == :earliest }
+  latest = planned + 7 * slip.weeks
+  slip.weeks >= 0
+    and is_open(passage, planned, latest + passage.days)
+    and every date in 0..count {
+      is_kept(passage.promises[date], latest, latest + passage.days)
+    }
+    and is_first_miss(passage, index, planned, latest + 7, slip.limit)
+}
+
+// With this lag, the passage still sails in its planned season, and by its dates.
+spec fn bears(voyage: Voyage, planned: [Int], at: Int, lag: Int) -> Bool {
+  if not 0 <= at < min(planned.size, voyage.passages.size) { return true }
+  late = planned[at] + 7 * (lag - spare_weeks(voyage, planned, at + 1))
+  can_wait(voyage.passages[at], planned[at], late)
+}
+
+// From the passage `first` on, `limit` is the first season or date that this lag misses.
+spec fn breaks_at(voyage: Voyage, planned: [Int], first: Int, lag: Int, limit: Limit) -> Bool {
+  (:season_of(blamed) | :date_of(blamed, _)) = limit else return false
+  if not max(first, 0) <= blamed < min(planned.size, voyage.passages.size) { return false }
+  late = planned[blamed] + 7 * (lag - spare_weeks(voyage, planned, blamed + 1))
+  is_first_miss(voyage.passages[blamed], blamed, planned[blamed], late, limit)
     and every at in first..blamed { bears(voyage, planned, at, lag) }
 }
 
@@ -32,11 +73,12 @@ spec fn is_allowance(
   if allowance is some(slip) {
     slip.weeks >= 0
       and every at in first..planned.size { bears(voyage, planned, at, lag + slip.weeks) }
-      and slip.limit is :season_of(blamed)
-      and breaks_at(voyage, planned, first, lag + slip.weeks + 1, blamed)
+      and breaks_at(voyage, planned, first, lag + slip.weeks + 1, slip.limit)
   } else {
     every at in first..min(planned.size, voyage.passages.size) {
-      at < 0 or is_open(voyage.passages[at], planned[at], last_day)
+      at < 0
+        or (is_open(voyage.passages[at], planned[at], last_day)
+          and every promise in voyage.passages[at].promises { promise.bound == :earliest })
     }
   }
 }
@@ -53,9 +95,90 @@ spec fn is_tight_slip(voyage: Voyage, planned: [Int], index: Int, slip: Slip) ->
   lag = spare_weeks(voyage, planned, index + 1) + slip.weeks + 1
   stayed = planned[index] - arrival_before(voyage, planned, index)
   match slip.limit {
-    :season_of(blamed) | :date_of(blamed, _) => breaks_at(voyage, planned, index, lag, blamed)
+    :season_of(_) | :date_of(_, _) => breaks_at(voyage, planned, index, lag, slip.limit)
     :longest_stay => stayed + 7 * slip.weeks == 7 * voyage.passages[index].stay.max_weeks
       and every at in index..planned.size { bears(voyage, planned, at, lag) }
+  }
+}
+
+// A passage that can wait until one day can wait until any earlier one.
+proof fn waits_less(voyage: Voyage, planned: [Int], at: Int, lag: Int, smaller: Int) {
+  require bears(voyage, planned, at, lag), smaller <= lag
+  claim bears(voyage, planned, at, smaller)
+}
+
+proof fn allowance_covers(
+  voyage: Voyage,
+  planned: [Int],
+  first: Int,
+  lag: Int,
+  allowance: Slip?,
+  weeks: Int,
+) {
+  require is_allowance(voyage, planned, first, lag, allowance)
+  require weeks <= (allowance?.weeks else weeks)
+  claim every at in first..planned.size { bears(voyage, planned, at, lag + weeks) }
+
+  if allowance is some(slip) {
+    prove every at in first..planned.size { bears(voyage, planned, at, lag + weeks) } by {
+      waits_less(voyage, planned, at, lag + slip.weeks, lag + weeks)
+    }
+  }
+}
+
+// The tighter of a passage's own slip and the later passages' is what they allow together.
+proof fn allowances_join(voyage: Voyage, planned: [Int], index: Int, own: Slip?, onward: Slip?) {
+  require is_legal(voyage, planned), 0 <= index < planned.size
+  require is_own_slip(
+    voyage.passages[index],
+    index,
+    planned[index],
+    voyage.passages[index].promises.size,
+    own,
+  )
+  require is_allowance(voyage, planned, index + 1, spare_weeks(voyage, planned, index + 1), onward)
+  claim is_allowance(
+    voyage,
+    planned,
+    index,
+    spare_weeks(voyage, planned, index + 1),
+    tighter(own, onward),
+  )
+
+  lag = spare_weeks(voyage, planned, index + 1)
+  if tighter(own, onward) is some(slip) {
+    allowance_covers(voyage, planned, index + 1, lag, onward, slip.weeks)
+    prove bears(voyage, planned, index, lag + slip.weeks)
+    if own is some(nearer) and nearer.weeks == slip.weeks {
+      prove breaks_at(voyage, planned, index, lag + slip.weeks + 1, slip.limit)
+    } else {
+      prove bears(voyage, planned, index, lag + slip.weeks + 1)
+      prove breaks_at(voyage, planned, index, lag + slip.weeks + 1, slip.limit)
+    }
+  }
+}
+
+// The slip is what the passages allow, unless the stay ends sooner.
+proof fn slip_is_exact(voyage: Voyage, planned: [Int], index: Int, allowance: Slip?, slip: Slip) {
+  require is_legal(voyage, planned), 0 <= index < planned.size
+  require is_allowance(voyage, planned, index, spare_weeks(voyage, planned, index + 1), allowance)
+  require {
+    stayed = (planned[index] - arrival_before(voyage, planned, index)) / 7
+    left = voyage.passages[index].stay.max_weeks - stayed
+    if allowance is some(allowed) and allowed.weeks <= left {
+      slip == allowed
+    } else {
+      slip.weeks == left and slip.limit is :longest_stay
+    }
+  }
+
+  claim is_safe_slip(voyage, planned, index, slip) and is_tight_slip(voyage, planned, index, slip)
+
+  lag = spare_weeks(voyage, planned, index + 1)
+  allowance_covers(voyage, planned, index, lag, allowance, slip.weeks)
+  prove bears(voyage, planned, index, lag + slip.weeks)
+  if slip.limit is :longest_stay {
+    allowance_covers(voyage, planned, index, lag, allowance, slip.weeks + 1)
   }
 }
 
@@ -111,7 +234,9 @@ proof fn no_later_finish(
   require finishes_late(voyage, planned, index, weeks, actual)
   claim weeks <= slip.weeks
 
-  if slip.limit is :season_of(blamed) { lag_lasts(voyage, planned, index, weeks, actual, blamed) }
+  if slip.limit is :season_of(blamed) | :date_of(blamed, _) {
+    lag_lasts(voyage, planned, index, weeks, actual, blamed)
+  }
 }
 
 proof fn tight_slip_is_longest(voyage: Voyage, planned: [Int], index: Int, slip: Slip) {
@@ -131,13 +256,10 @@ proof fn tight_slip_is_longest(voyage: Voyage, planned: [Int], index: Int, slip:
   }
 }
 
-proof fn bears_in_season(voyage: Voyage, planned: [Int], index: Int, weeks: Int, at: Int) {
+proof fn bears_with_plan(voyage: Voyage, planned: [Int], index: Int, weeks: Int, at: Int) {
   require is_legal(voyage, planned), 0 <= index < planned.size, 0 <= at < planned.size
-  claim is_same_season(
-    voyage.passages[at],
-    planned[at],
-    catching_up(voyage, planned, index, weeks)[at],
-  ) == (at < index or bears(voyage, planned, at, spare_weeks(voyage, planned, index + 1) + weeks))
+  claim keeps_plan(voyage.passages[at], planned[at], catching_up(voyage, planned, index, weeks)[at])
+    == (at < index or bears(voyage, planned, at, spare_weeks(voyage, planned, index + 1) + weeks))
 
   prove is_safe(voyage.passages[at], planned[at])
 }
@@ -152,10 +274,19 @@ proof fn tight_slip_blames_rightly(voyage: Voyage, planned: [Int], index: Int, s
     late = catching_up(voyage, planned, index, slip.weeks + 1)
     lag = spare_weeks(voyage, planned, index + 1) + slip.weeks + 1
     prove every at in 0..planned.size {
-      is_same_season(voyage.passages[at], planned[at], late[at])
+      keeps_plan(voyage.passages[at], planned[at], late[at])
         == (at < index or bears(voyage, planned, at, lag))
     } by {
-      bears_in_season(voyage, planned, index, slip.weeks + 1, at)
+      bears_with_plan(voyage, planned, index, slip.weeks + 1, at)
+    }
+
+    if slip.limit is :season_of(blamed) | :date_of(blamed, _) {
+      passage = voyage.passages[blamed]
+      prove late[blamed] == planned[blamed] + 7 * (lag - spare_weeks(voyage, planned, blamed + 1))
+      prove is_first_miss(passage, blamed, planned[blamed], late[blamed], slip.limit)
+      prove is_same_season(passage, planned[blamed], late[blamed]) == (slip.limit is :date_of(_, _))
+      prove not keeps_plan(passage, planned[blamed], late[blamed])
+      prove every at in 0..blamed { keeps_plan(voyage.passages[at], planned[at], late[at]) }
     }
   }
 }
