@@ -194,6 +194,7 @@ pub fn slips(voyage: Voyage, departures: [Int]) -> List<Slip> {
   var last_first = List<Slip>()
   var onward: Slip? = none  // How late the later passages allow this one to arrive.
   for index, passage in reverse voyage.passages {
+    // There's a slip for each passage that's done.
     invariant last_first.size == departures.size - index
     invariant if is_legal(voyage, departures) {
       every back, slip in last_first {

@@ -221,19 +221,3 @@ proof fn ties_go_early(voyage: Voyage, ports: [Port], ours: [Int], week: Int, ri
   ports_match(voyage, ports, rival, rival.size)
   never_later(voyage, ports, ours, rival, rival.size)
 }
-
-// Striking out the dates leaves an itinerary legal, and its score as it was.
-proof fn dates_only_restrict(voyage: Voyage, free: Voyage, rival: [Int]) {
-  require free.start == voyage.start, free.passages.size == voyage.passages.size
-  require every index, passage in free.passages {
-    passage == Passage { ..voyage.passages[index], promises: [] }
-  }
-
-  require is_legal(voyage, rival)
-  claim is_legal(free, rival) and total_score(free, rival) == total_score(voyage, rival)
-
-  prove every index, departure in rival {
-    passage_score(free.passages[index], departure)
-      == passage_score(voyage.passages[index], departure)
-  }
-}

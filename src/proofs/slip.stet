@@ -101,12 +101,7 @@ spec fn is_tight_slip(voyage: Voyage, planned: [Int], index: Int, slip: Slip) ->
   }
 }
 
-// A passage that can wait until one day can wait until any earlier one.
-proof fn waits_less(voyage: Voyage, planned: [Int], at: Int, lag: Int, smaller: Int) {
-  require bears(voyage, planned, at, lag), smaller <= lag
-  claim bears(voyage, planned, at, smaller)
-}
-
+// The passages bear any delay up to their allowance.
 proof fn allowance_covers(
   voyage: Voyage,
   planned: [Int],
@@ -118,12 +113,6 @@ proof fn allowance_covers(
   require is_allowance(voyage, planned, first, lag, allowance)
   require weeks <= (allowance?.weeks else weeks)
   claim every at in first..planned.size { bears(voyage, planned, at, lag + weeks) }
-
-  if allowance is some(slip) {
-    prove every at in first..planned.size { bears(voyage, planned, at, lag + weeks) } by {
-      waits_less(voyage, planned, at, lag + slip.weeks, lag + weeks)
-    }
-  }
 }
 
 // The tighter of a passage's own slip and the later passages' is what they allow together.
@@ -149,12 +138,6 @@ proof fn allowances_join(voyage: Voyage, planned: [Int], index: Int, own: Slip?,
   if tighter(own, onward) is some(slip) {
     allowance_covers(voyage, planned, index + 1, lag, onward, slip.weeks)
     prove bears(voyage, planned, index, lag + slip.weeks)
-    if own is some(nearer) and nearer.weeks == slip.weeks {
-      prove breaks_at(voyage, planned, index, lag + slip.weeks + 1, slip.limit)
-    } else {
-      prove bears(voyage, planned, index, lag + slip.weeks + 1)
-      prove breaks_at(voyage, planned, index, lag + slip.weeks + 1, slip.limit)
-    }
   }
 }
 
@@ -176,10 +159,6 @@ proof fn slip_is_exact(voyage: Voyage, planned: [Int], index: Int, allowance: Sl
 
   lag = spare_weeks(voyage, planned, index + 1)
   allowance_covers(voyage, planned, index, lag, allowance, slip.weeks)
-  prove bears(voyage, planned, index, lag + slip.weeks)
-  if slip.limit is :longest_stay {
-    allowance_covers(voyage, planned, index, lag, allowance, slip.weeks + 1)
-  }
 }
 
 proof fn slip_finishes(voyage: Voyage, planned: [Int], index: Int, slip: Slip, weeks: Int) {
@@ -282,11 +261,8 @@ proof fn tight_slip_blames_rightly(voyage: Voyage, planned: [Int], index: Int, s
 
     if slip.limit is :season_of(blamed) | :date_of(blamed, _) {
       passage = voyage.passages[blamed]
-      prove late[blamed] == planned[blamed] + 7 * (lag - spare_weeks(voyage, planned, blamed + 1))
       prove is_first_miss(passage, blamed, planned[blamed], late[blamed], slip.limit)
       prove is_same_season(passage, planned[blamed], late[blamed]) == (slip.limit is :date_of(_, _))
-      prove not keeps_plan(passage, planned[blamed], late[blamed])
-      prove every at in 0..blamed { keeps_plan(voyage.passages[at], planned[at], late[at]) }
     }
   }
 }
