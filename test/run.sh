@@ -18,6 +18,10 @@ expect_text() {
   grep -qF -- "$2" "$1" || { echo "expected '$2' in $1, but got: $(cat "$1")"; exit 1; }
 }
 
+expect_checksum() {
+  [ "$(cksum < "$1")" = "$2" ] || { echo "$1 has changed"; exit 1; }
+}
+
 cat > plan <<END
 start 2027-01-04
 passage Trinidad & Tobago to Grenada
@@ -30,6 +34,9 @@ expect_text out 'Trinidad &amp; Tobago to Grenada'
 mv out printed
 expect_exit 0 "$PROGRAM" plan -o chart.svg
 cmp printed chart.svg
+
+# A voyage without dates is charted exactly as it was before there were any.
+expect_checksum chart.svg '868909131 7258'
 
 # However the voyage comes in, it gives the same chart, and no name for it can be saved over.
 cp plan original
@@ -48,9 +55,15 @@ for voyage in plan soft hard; do
   done
 done
 
+{ cat plan; echo 'arrive by 2027-01-20: family flies in'; } > dated
+expect_exit 0 "$PROGRAM" dated --list -o list
+expect_text list 'slip 2 weeks (passage 1: arrive by 2027-01-20)'
+expect_text list 'Total score 2 (18 without the dates)'
+
 echo 'avoid Dec to Jun' >> plan
 expect_exit 1 "$PROGRAM" plan -o chart.svg
 expect_text err 'passage 1, Trinidad & Tobago to Grenada'
+expect_checksum chart.svg '943105354 9599'
 
 expect_exit 2 "$PROGRAM" missing
 expect_text err 'no such file or folder'
