@@ -1,16 +1,18 @@
 # Sailing Seasons Chart
 
 List the passages of a long voyage, and this command finds the departures with the best total
-weather score that keep you out of forbidden seasons and within your stays in port. It draws a row
-of shaded months for each passage as an SVG picture, threads the itinerary down the rows, and shows
-how late each departure can slip.
+weather score that keep you out of forbidden seasons, within your stays in port and to the dates
+that you've promised. It draws a row of shaded months for each passage as an SVG picture, threads
+the itinerary down the rows, and shows how late each departure can slip.
 
     stet build -o tmp/sailing-seasons
     tmp/sailing-seasons examples/round-the-world.txt -o tmp/chart.svg
+    tmp/sailing-seasons examples/round-the-world.txt --list
 
-Open the chart in a browser. With no file it reads standard input, and with no `-o` it prints the
-SVG. It exits with 1 if there's no itinerary, and the chart then names the first passage that can't
-be reached. It exits with 2 for a mistake in the input, and with 3 if the chart can't be written.
+Open the chart in a browser, or ask for `--list` to get the same plan as text. With no file it reads
+standard input, and with no `-o` it prints the chart or the list. It exits with 1 if there's no
+itinerary, and then names the first passage that can't be reached. It exits with 2 for a mistake in
+the input, and with 3 if the output can't be written.
 
 ## The voyage file
 
@@ -28,6 +30,7 @@ be reached. It exits with 2 for a mistake in the input, and with 3 if the chart 
       sail   21 days
       scores 9 8 8 7 5 3 2 1 1 3 6 8
       avoid  Jun to Nov: hurricanes
+      arrive by 2027-12-27: family flies in
 
 - `stay` is the time in port **before** the passage, in whole weeks from the day you arrived.
   `stay 3 weeks` means exactly three.
@@ -38,41 +41,75 @@ be reached. It exits with 2 for a mistake in the input, and with 3 if the chart 
   departure to arrival falls in one. A name that looks like a second season is refused, so put a
   remark about other months after a `#`. A lone month in a season's name isn't avoided:
   `avoid Jan to Feb: gales, Jul: fog` leaves July open.
+- `leave from`, `leave by`, `arrive from` and `arrive by` are dates that you've promised. `from`
+  means on or after that day, and `by` on or before it. A passage can have any number of them, each
+  on its own line, and the name is optional. A second date in the name is refused. No date bends a
+  season or a stay, so dates that can't be met mean no itinerary.
 
 ## Reading the chart
 
 The dark line is the itinerary. The amber area is the **slip**: how many weeks late you can leave
-and still sail every later passage in the same season, cutting later stays to their minimums if you
-must. The words beside the row say what ends it. The dotted line is the **last departure** that
-beats this passage's own forbidden season, whatever that does to your stays and the later passages.
+and still sail every later passage in the same season and meet every date, cutting later stays to
+their minimums if you must. The words beside the row say what ends it. The dotted line is the **last
+departure** that beats this passage's own forbidden season, whatever that does to your stays, your
+dates and the later passages.
+
+Each date is listed beside its passage, and marked by a purple bar with an arrow toward the days
+that it allows. A date to leave is above its row, and a date to arrive is below it. If a passage
+can't meet its dates, a ring picks out the safe departure that comes nearest.
+
+## Reading the list
+
+The voyage above gives:
+
+    1. Falmouth to Las Palmas: stay 5 weeks, leave 2027-06-07, arrive 2027-06-21, slip 15 weeks (stay limit)
+    2. Las Palmas to St Lucia: stay 24 weeks, leave 2027-12-06, arrive 2027-12-27, slip 0 weeks (passage 2: arrive by 2027-12-27)
+    Total score 294 (315 without the dates)
+
+With no itinerary, the list has the best one as far as it goes, without slips, and ends with a line
+like one of these:
+
+    No itinerary: passage 2 always meets a forbidden season
+    No itinerary: passage 2 misses its dates by 7 days at best, leaving 2027-12-06
 
 ## What's proved, and what's tested
 
 Proved, for any voyage as it was read, whenever the planner returns an answer:
 - No day of a passage is in a forbidden season, even one that wraps around the new year.
 - Every stay is a whole number of weeks, from its minimum to its maximum.
+- Every date is met.
 - The total score is right, and no itinerary that keeps those rules scores more. None that scores as
   much leaves any port sooner.
 - If an itinerary exists, one is found. If not, the planner stops at the first passage that no
   itinerary can sail.
 - If the earlier passages left as planned, and you leave late by any whole number of weeks up to the
   slip, you can still sail that passage and every later one in its planned season, within all your
-  stays. After a longer delay you can't, however you choose the later stays.
+  stays and meeting all your dates. After a longer delay you can't, however you choose the later stays.
 - The limit that's blamed for a slip is the right one: the first passage that would miss its season
-  after one more week, or else the stay.
+  or a date after one more week (its season first, then its dates in order), or else the stay.
+- The total without the dates is the planner's best for the same voyage with none, and is never
+  less than the total with them.
+- Of the days that were found for a passage that can't be reached, the one that's given is the safe
+  one whose worst miss is the fewest days, the earliest on a tie, and that miss is right. A season
+  is blamed just if none of them is safe. Finding those days is only tested.
 - The last departure is the last day to leave before the passage would meet its next forbidden season.
 
 The proofs begin after the file has been read, and stop at the days and weeks that are handed to the
-chart. These are only tested:
+chart or the list. These are only tested:
 - **The chart and its words.** Tests chart generated voyages of up to twelve passages, and read each
   SVG back by its own month and year headings. The shades, scores, hatching, itinerary, amber areas,
-  dotted lines, and the words about the voyage are compared with a separate, slow model.
+  dotted lines, dates' marks, and the words about the voyage are compared with a separate, slow
+  model. Two charts without dates are compared with what they were before there were any.
+- **The list.** For generated voyages, it has to match a list that's copied off the chart.
 - **The days on which a passage that can't be reached was ready,** against that model.
 - **Reading the file.** Generated voyages read back as they were written, and a sample's words are
   spoiled one at a time, and its lines repeated and misplaced, to see that each mistake is reported.
-  A loosely written season that runs on from a name has to be reported, or else avoided.
-- **The command:** that it charts the planner's answer for the file that it's given, its exit codes,
+  A loosely written season that runs on from a name has to be reported, or else avoided. A date
+  in a name is tried in a fixed set of spellings.
+- **The command:** that it charts or lists the planner's answer for the file that it's given, its exit codes,
   that it doesn't save over the voyage, and that it doesn't crash.
 
 No test renders the chart. The room for a passage's name is compared with widths that were measured
-in one font, for Latin, Greek and Cyrillic place names. Nothing checks that the other text fits.
+in one font, for Latin, Greek and Cyrillic place names. So is the room for a date's name in the
+widest Latin letter. Lines of words and dates' marks are checked to be apart from top to bottom.
+Nothing checks that the other text fits.
