@@ -84,7 +84,8 @@ Proved, for any voyage as it was read, whenever the planner returns an answer:
   itinerary can sail.
 - If the earlier passages left as planned, and you leave late by any whole number of weeks up to the
   slip, you can still sail that passage and every later one in its planned season, within all your
-  stays and meeting all your dates. After a longer delay you can't, however you choose the later stays.
+  stays and meeting all your dates. After a longer delay you can't, however you choose the later
+  stays.
 - The limit that's blamed for a slip is the right one: the first passage that would miss its season
   or a date after one more week (its season first, then its dates in order), or else the stay.
 - The total without the dates is the planner's best for the same voyage with none, and is never
@@ -106,8 +107,8 @@ chart or the list. These are only tested:
   spoiled one at a time, and its lines repeated and misplaced, to see that each mistake is reported.
   A loosely written season that runs on from a name has to be reported, or else avoided. A date
   in a name is tried in a fixed set of spellings.
-- **The command:** that it charts or lists the planner's answer for the file that it's given, its exit codes,
-  that it doesn't save over the voyage, and that it doesn't crash.
+- **The command:** that it charts or lists the planner's answer for the file that it's given, its exit
+  codes, that it doesn't save over the voyage, and that it doesn't crash.
 
 No test renders the chart. The room for a passage's name is compared with widths that were measured
 in one font, for Latin, Greek and Cyrillic place names. So is the room for a date's name in the

@@ -137,12 +137,12 @@ test "a chart with no dates has no style or legend for them" {
 }
 
 test "there's room for a date's name in the widest of letters" {
-  // Each of these is 11.33 pixels wide in Arial at 12 pixels, and what comes before them is 147.
+  // Each of these is 11.33 pixels wide in Arial at 12 pixels, and what comes before them is 153.
   name = "W".repeat(each(10, 40, 400))
   leg = passage(0, 0, days: 3, promises: [promised(:arrive, :latest, "2027-02-20", name)])
   chart = Chart(chart_of(voyage_from("2027-01-01", [leg])))
   expect chart.columns[0].from - chart.all("promise")[0].number("x")
-    > 147.0 + 11.33 * F64(name.size)
+    > 153.0 + 11.33 * F64(name.size)
 }
 
 // Returns the room between the start of the first passage's name and the months.
