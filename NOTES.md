@@ -1,22 +1,26 @@
 # Notes
 
 ## Open questions about the spec
-- **Which spellings count as a date in a name?** The ticket only shows `2027-12-20`. A date that
-  slips through is a promise that's never kept, so `2027/12/20`, `20.12.2027`, `20/12/27`, `20 Dec`
-  and `December 20th` count too, even if there's no such day. That also turns away `4 July party`.
-  A month or a year alone doesn't count, and nor does `Christmas`.
+- **What if another limit comes before the blamed one, in the same week?** The ticket counts the odd
+  days up to the limit that's blamed. But that's the first limit that one more *week* would break,
+  and a later passage's season, another date or the stay's maximum can come days sooner. Counting
+  past it would break rule 6, so the odd days stop there, and the blame stays as it was. With
+  `leave by 2027-01-28` and then `leave by 2027-01-23`, a departure on 2027-01-01 has
+  `slip 3 weeks 1 day (passage 1: leave by 2027-01-28)`, and not 6 days. Should the words name the
+  sooner limit instead?
 
 ## Rules that must always hold
 1. We're never at sea in a season that we refused, even one that wraps around the new year.
-2. Every stay is a whole number of weeks, from its minimum to its maximum.
+2. Every stay in an itinerary is a whole number of weeks, from its minimum to its maximum.
 3. An itinerary meets every date that we gave. No date bends a season or a stay.
 4. No other itinerary that keeps those three rules has a better total score.
 5. We're only told that there's no itinerary if there is none, and we're then told the first passage
    that no itinerary can sail, meeting its dates and all earlier ones.
-6. If we leave late by no more than the slip shown, we can still finish in the same seasons, within
-   our stays and meeting every date. One week more, and we can't.
+6. If we leave late by no more than the slip shown, with its odd days, we can still finish in the
+   same seasons, within our stays and meeting every date. Later stays may be cut by the day, down to
+   their minimums. One day more, and we can't.
 7. The chart shows the itinerary that was found, over the right months.
-8. The list and the chart always tell the same plan.
+8. The list and the chart always tell the same plan, and give the same slips to the day.
 9. A mistake in our file is reported, and never skipped or guessed at.
 
 ## Other rules
@@ -24,8 +28,11 @@
   wins, however small the gain and however long the wait that the stays allow.
 - The day of arrival earns no score.
 - Each slip supposes that the earlier passages left as planned, and ignores the score. It's blamed
-  on the first passage that one more week would make miss its season or a `by` date (its season
-  first, then its dates in the file's order), or else on the stay.
+  on the first passage that one more whole week would make miss its season or a `by` date (its
+  season first, then its dates in the file's order), or else on the stay.
+- A slip's odd days, 0 to 6, are those left after its whole weeks before the limit that's blamed, or
+  before any other that comes sooner. A stay that those weeks take to its maximum leaves none.
+- On the chart, a slip of less than a week has red words, and gives its days with no `0 weeks`.
 - With no itinerary, the chart threads the best one as far as it goes, with no slips. It marks each
   day on which any itinerary would be ready for the passage that can't be reached. If those skip
   some weeks, the words say in how many weeks we'd be ready.
@@ -40,8 +47,12 @@
 - A date's name can't hold another date. A title, or a passage's or a season's name, can, unless
   it's in figures and comes straight after `leave` or `arrive` and then `from` or `by`. So
   `gales, so leave by Oct 1` is still just a season's name.
-- The months run from the start to two months past the last thing that's planned, and at least a
-  year. Dates add no months. A date or a last departure outside them is given in words alone.
+- In a date's name, `2027/12/20`, `20.12.2027`, `20/12/27`, `20 Dec` and `December 20th` count as
+  dates too, even if there's no such day. That also turns away `4 July party`. A month or a year
+  alone doesn't count.
+- The months run from the start to two months past the last thing that's planned, which includes a
+  slip's odd days, and at least a year. Dates add no months. A date or a last departure outside them
+  is given in words alone.
 - Nothing on the chart overlaps or is cut off, however many dates a passage has.
 - A comment is a line that begins with `#`, or what follows a `#` that stands alone.
 - A line ends with LF or CR LF. Any other line break inside one, such as a lone CR, is a mistake.

@@ -43,8 +43,9 @@ the input, and with 3 if the output can't be written.
   `avoid Jan to Feb: gales, Jul: fog` leaves July open.
 - `leave from`, `leave by`, `arrive from` and `arrive by` are dates that you've promised. `from`
   means on or after that day, and `by` on or before it. A passage can have any number of them, each
-  on its own line, and the name is optional. A second date in the name is refused. No date bends a
-  season or a stay, so dates that can't be met mean no itinerary.
+  on its own line, and the name is optional. A second date in the name is refused, but one in other
+  words, such as `by Christmas`, isn't noticed. No date bends a season or a stay, so dates that
+  can't be met mean no itinerary.
 
 ## Reading the chart
 
