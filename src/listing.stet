@@ -44,7 +44,7 @@ pub fn text(voyage: Voyage, itinerary: Itinerary) -> Text {
   var lines = List.filled_by(departures.size, index => sailing(voyage, departures, index))
   if departures.size == voyage.passages.size {
     for index, room in slip.slips(voyage, departures) {
-      lines[index] += ", slip {counted(room.weeks, "week")} ({reason(voyage, room.limit)})"
+      lines[index] += ", slip {counted(room.weeks(), "week")} ({reason(voyage, room.limit)})"
     }
 
     lines.push(total(voyage, itinerary))

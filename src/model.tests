@@ -279,23 +279,46 @@ fn Model.first_missed(self, deadlines: [Int?], delayed: Int, departure: Int) -> 
   none
 }
 
-// Delays each departure a week at a time, until something gives.
+// Leaves this many days late, and then leaves each later port on the planned day, or else as soon
+// as its stay allows. Reports whether that keeps to the stays, the planned seasons and every date.
+pub fn Model.can_finish(self, planned: [Int], delayed: Int, delay: Int) -> Bool {
+  var arrival: Int = @voyage.start.day_number()
+  for index, passage in @voyage.passages {
+    wanted = planned[index] + if index == delayed { delay } else { 0 }
+    departure = max(wanted, arrival + 7 * passage.stay.min_weeks)
+    if departure - arrival > 7 * passage.stay.max_weeks { return false }
+    arrival = departure + passage.days
+    if not @is_open(index, planned[index], arrival) { return false }
+    if @misses(index, departure).sum() > 0 { return false }
+  }
+
+  true
+}
+
+// The stay that began on `arrival` is only blamed if no season or date is missed.
+fn Model.first_broken(
+  self,
+  deadlines: [Int?],
+  delayed: Int,
+  arrival: Int,
+  departure: Int,
+) -> Limit? {
+  if @first_missed(deadlines, delayed, departure) is some(missed) { return missed }
+  if departure - arrival > 7 * @voyage.passages[delayed].stay.max_weeks { return :longest_stay }
+  none
+}
+
+// Delays each departure a week at a time, until something gives, which gets the blame. Then it adds
+// a day at a time, until anything does.
 pub fn Model.slips(self, planned: [Int]) -> List<Slip> {
   deadlines = List.filled_by(planned.size, index => @last_departure(index, planned[index]))
   var slips = List<Slip>(), arrival: Int = @voyage.start.day_number()
   for index, passage in @voyage.passages {
-    var weeks = 0
-    while slips.size == index {
-      later = planned[index] + 7 * (weeks + 1)
-      if @first_missed(deadlines, index, later) is some(missed) {
-        slips.push(Slip { weeks, limit: missed })
-      } else if later - arrival > 7 * passage.stay.max_weeks {
-        slips.push(Slip { weeks, limit: :longest_stay })
-      }
-
-      weeks += 1
-    }
-
+    var latest = planned[index]
+    while @first_broken(deadlines, index, arrival, latest + 7) is none { latest += 7 }
+    limit = @first_broken(deadlines, index, arrival, latest + 7) else panic("something gave")
+    while @first_broken(deadlines, index, arrival, latest + 1) is none { latest += 1 }
+    slips.push(Slip { days: latest - planned[index], limit })
     arrival = planned[index] + passage.days
   }
 

@@ -12,8 +12,12 @@ import ./voyage {
 // index, which is the delayed one or a later one. `date` is an index into that passage's promises.
 pub type Limit = longest_stay | season_of(Int) | date_of(passage: Int, date: Int)
 
-// Earlier passages leave as planned. Later stays may shrink to their minimums to make up the time.
-pub data Slip { weeks: Int, limit: Limit }
+// `days` is the longest delay. Earlier passages leave as planned, and later stays may shrink by the
+// day to their minimums to make up the time. `limit` is the first thing that one more whole week
+// would break, though another may end the odd days sooner.
+pub data Slip { days: Int, limit: Limit }
+
+pub fn Slip.weeks(self) -> Int { @days / 7 }
 
 // The passage has no forbidden day from `first` to `last`, as far as the calendar goes.
 pub spec fn is_open(passage: Passage, first: Int, last: Int) -> Bool {
@@ -105,7 +109,7 @@ pub spec fn is_first_missed_date(passage: Passage, departure: Int, date: Int) ->
 // misses either, and the stay would be too long.
 pub spec fn blames_rightly(voyage: Voyage, planned: [Int], index: Int, slip: Slip) -> Bool {
   if not 0 <= index < planned.size <= voyage.passages.size { return false }
-  late = catching_up(voyage, planned, index, slip.weeks + 1)
+  late = catching_up(voyage, planned, index, slip.weeks() + 1)
   first_missed = range_list(0, planned.size)
     .find_where(at => not keeps_plan(voyage.passages[at], planned[at], late[at]))
 
@@ -140,13 +144,12 @@ pub fn last_departure(passage: Passage, departure: Int) -> Int? {
   none
 }
 
-// The smaller slip, or `nearer` if they're equal. None stands for no limit.
-fn tighter(nearer: Slip?, further: Slip?) -> Slip? {
-  if nearer is some(a) and further is some(b) and b.weeks < a.weeks {
-    further
-  } else {
-    nearer else further
-  }
+// The slip that both allow. If they end in the same week, it's blamed on `nearer`, which is none if
+// there's no limit.
+fn tighter(nearer: Slip?, further: Slip) -> Slip {
+  first = nearer else return further
+  limit = if further.weeks() < first.weeks() { further.limit } else { first.limit }
+  Slip { days: min(first.days, further.days), limit }
 }
 
 // Returns the slip that the passage's own season and dates allow, or none if they allow any.
@@ -156,15 +159,15 @@ fn own_slip(passage: Passage, departure: Int, index: Int) -> Slip? {
   }
 
   var slip = last_departure(passage, departure)
-    .map(last => Slip { weeks: (last - departure) / 7, limit: :season_of(index) })
+    .map(last => Slip { days: last - departure, limit: :season_of(index) })
   for date, promise in passage.promises {
     invariant if is_allowed_departure(passage, departure) {
       is_own_slip(passage, index, departure, date, slip)
     }
 
     if promise.bound == :earliest { continue }
-    weeks = promise.margin(departure, departure + passage.days) / 7
-    slip = tighter(slip, Slip { weeks, limit: :date_of(index, date) })
+    days = promise.margin(departure, departure + passage.days)
+    slip = tighter(slip, Slip { days, limit: :date_of(index, date) })
   }
 
   slip
@@ -175,16 +178,16 @@ pub fn slips(voyage: Voyage, departures: [Int]) -> List<Slip> {
   require departures.size == voyage.passages.size
   claim result.size == departures.size
   claim if is_legal(voyage, departures) {
-    every index, slip in result { can_slip(voyage, departures, index, slip.weeks) }
+    every index, slip in result { can_slip(voyage, departures, index, slip.weeks()) }
   }
 
   // We can finish after any delay up to the slip, and after no longer one.
   claim if is_legal(voyage, departures) {
-    every index, slip in result { can_catch_up(voyage, departures, index, slip.weeks) }
+    every index, slip in result { can_catch_up(voyage, departures, index, slip.weeks()) }
   }
 
   claim if is_legal(voyage, departures) {
-    every index, slip in result { is_longest(voyage, departures, index, slip.weeks) }
+    every index, slip in result { is_longest(voyage, departures, index, slip.weeks()) }
   }
 
   claim if is_legal(voyage, departures) {
@@ -210,18 +213,16 @@ pub fn slips(voyage: Voyage, departures: [Int]) -> List<Slip> {
     departure = departures[index]
     stayed = voyage.stay_weeks(departures, index)
     own = own_slip(passage, departure, index)
-    by_passages = tighter(own, onward)
-    by_stay = Slip { weeks: passage.stay.max_weeks - stayed, limit: :longest_stay }
-    last_first.push(
-      if by_passages is some(slip) and slip.weeks <= by_stay.weeks { slip } else { by_stay }
-    )
+    by_passages = if onward is some(later) { some(tighter(own, later)) } else { own }
+    by_stay = Slip { days: 7 * (passage.stay.max_weeks - stayed), limit: :longest_stay }
+    last_first.push(tighter(by_passages, by_stay))
     proof if is_legal(voyage, departures) {
       allowances_join(voyage, departures, index, own, onward)
       slip_is_exact(voyage, departures, index, by_passages, last_first[last_first.size - 1])
     }
 
-    onward =
-      by_passages.map(slip => Slip { ..slip, weeks: slip.weeks + stayed - passage.stay.min_weeks })
+    spare = 7 * (stayed - passage.stay.min_weeks)
+    onward = by_passages.map(slip => Slip { ..slip, days: slip.days + spare })
   }
 
   last_first.reversed()

@@ -19,16 +19,16 @@ test "a slip ends with the stay, or with the passage's own season" {
   closing = [between("03-01", "06-30")]
   departures = [day("2027-01-08")]
   expect slips(voyage_from("2027-01-01", [passage(0, 4, 7, forbidden: closing)]), departures)
-    == [Slip { weeks: 3, limit: :longest_stay }]
+    == [Slip { days: 3 * 7, limit: :longest_stay }]
   expect slips(voyage_from("2027-01-01", [passage(0, 40, 7, forbidden: closing)]), departures)
-    == [Slip { weeks: 6, limit: :season_of(0) }]
+    == [Slip { days: 6 * 7 + 2, limit: :season_of(0) }]
 }
 
 test "a later season ends a slip, once the stays between have been cut short" {
   second = passage(1, 5, days: 7, forbidden: [between("03-01", "06-30")])
   both = voyage_from("2027-01-01", [passage(0, 40, days: 7), second])
   expect slips(both, [day("2027-01-01"), day("2027-02-05")])
-    == [Slip { weeks: 5, limit: :season_of(1) }, Slip { weeks: 1, limit: :longest_stay }]
+    == [Slip { days: 5 * 7 + 2, limit: :season_of(1) }, Slip { days: 7, limit: :longest_stay }]
 }
 
 test "a slip blames the passage whose season closes, however far on that is" {
@@ -36,7 +36,7 @@ test "a slip blames the passage whose season closes, however far on that is" {
   closing = passage(0, 40, days: 7, forbidden: [between("03-01", "06-30")])
   departures = ["2027-01-01", "2027-01-15", "2027-01-22", "2027-02-12"].map(text => day(text))
   expect slips(voyage_from("2027-01-01", [open, open, open, closing]), departures)
-    == [4, 3, 3, 1].map(weeks => Slip { weeks, limit: :season_of(3) })
+    == [4, 3, 3, 1].map(weeks => Slip { days: 7 * weeks + 2, limit: :season_of(3) })
 }
 
 test "when two limits fall in the same week, a season is blamed, and the nearer one" {
@@ -44,16 +44,16 @@ test "when two limits fall in the same week, a season is blamed, and the nearer 
   second = passage(0, 3, days: 7, forbidden: [between("02-06", "06-30")])
   departures = [day("2027-01-01"), day("2027-01-08")]
   expect slips(voyage_from("2027-01-01", [first, second]), departures)
-    == [Slip { weeks: 3, limit: :season_of(0) }, Slip { weeks: 3, limit: :season_of(1) }]
+    == [Slip { days: 3 * 7, limit: :season_of(0) }, Slip { days: 3 * 7, limit: :season_of(1) }]
   expect slips(voyage_from("2027-01-01", [passage(0, 3, days: 7), second]), departures)[0]
-    == Slip { weeks: 3, limit: :season_of(1) }
+    == Slip { days: 3 * 7, limit: :season_of(1) }
 }
 
 test "a `by` date ends a slip, here or further on, and a `from` date doesn't" {
   dates = [promised(:leave, :earliest, "2027-01-01"), promised(:arrive, :latest, "2027-02-11")]
   both = voyage_from("2027-01-01", [passage(0, 40, days: 7), passage(1, 40, 7, promises: dates)])
   expect slips(both, [day("2027-01-01"), day("2027-01-22")])
-    == [2, 1].map(weeks => Slip { weeks, limit: :date_of(1, 1) })
+    == [2, 1].map(weeks => Slip { days: 7 * weeks + 6, limit: :date_of(1, 1) })
 }
 
 test "in the same week, a season is blamed before the dates, and those in the file's order" {
@@ -65,7 +65,40 @@ test "in the same week, a season is blamed before the dates, and those in the fi
     [passage(0, 3, 7, promises: dates), passage(0, 9, 7, forbidden: [between("02-06", "06-30")])],
   ].map(passages => slips(voyage_from("2027-01-01", passages), departures)[0])
   expect slip_of
-    == [Slip { weeks: 3, limit: :season_of(0) }, Slip { weeks: 3, limit: :date_of(0, 0) }]
+    == [Slip { days: 3 * 7, limit: :season_of(0) }, Slip { days: 3 * 7, limit: :date_of(0, 0) }]
+}
+
+// In each of these, the blamed limit would allow three weeks and six days.
+test "the odd days stop at a limit that comes sooner than the blamed one" {
+  closing = [between("02-05", "06-30")]
+  late = promised(:leave, :latest, "2027-01-28")
+  soon = promised(:leave, :latest, "2027-01-23")
+  open = passage(0, 9, days: 7)
+  departures = [day("2027-01-01"), day("2027-01-08")]
+  slip_of = [
+    [passage(0, 9, 7, forbidden: closing), open],
+    [passage(0, 3, 7, forbidden: closing), open],
+    [passage(0, 9, 7, forbidden: closing, promises: [soon]), open],
+    [
+      passage(0, 9, 7, forbidden: closing),
+      passage(0, 9, 7, forbidden: [between("02-08", "06-30")]),
+    ],
+    [passage(0, 9, 7, promises: [late, soon]), open],
+  ].map(passages => slips(voyage_from("2027-01-01", passages), departures)[0])
+  expect slip_of == [
+    Slip { days: 3 * 7 + 6, limit: :season_of(0) },
+    Slip { days: 3 * 7, limit: :season_of(0) },
+    Slip { days: 3 * 7 + 1, limit: :season_of(0) },
+    Slip { days: 3 * 7 + 2, limit: :season_of(0) },
+    Slip { days: 3 * 7 + 1, limit: :date_of(0, 0) },
+  ]
+}
+
+test "a later stay's maximum doesn't take away an earlier passage's odd days" {
+  fixed = passage(2, 2, days: 7, promises: [promised(:leave, :latest, "2027-01-27")])
+  both = voyage_from("2027-01-01", [passage(0, 9, days: 7), fixed])
+  expect slips(both, [day("2027-01-01"), day("2027-01-22")])
+    == [5, 0].map(days => Slip { days, limit: :date_of(1, 0) })
 }
 
 test "the last departure ignores dates" {
@@ -76,12 +109,10 @@ test "the last departure ignores dates" {
 
 test "a slip doesn't jump over a season of one day" {
   hop = passage(0, 9, days: 1, forbidden: [between("01-12", "01-12")])
-  expect slips(voyage_from("2027-01-01", [hop]), [day("2027-01-01")])[0].weeks == 1
+  expect slips(voyage_from("2027-01-01", [hop]), [day("2027-01-01")])[0].days == 7 + 2
 }
 
-test "every delay within the slip can be sailed in the same seasons, and no longer one" (
-  seed: u64,
-) {
+test "every whole week of the slip can be sailed in the same seasons, and no more" (seed: u64) {
   var rng = random.new(seed)
   drawn = random_voyage(edit rng, most_dates: each(0, 4))
   planned = planner.best_itinerary(drawn).departures
@@ -101,7 +132,18 @@ test "every delay within the slip can be sailed in the same seasons, and no long
     delays = same_seasons
       .filter(rival => rival[..index] == planned[..index] and rival[index] >= planned[index])
       .map(rival => (rival[index] - planned[index]) / 7)
-    expect Set.of(delays) == Set.of(List.filled_by(slip.weeks + 1, weeks => weeks))
+    expect Set.of(delays) == Set.of(List.filled_by(slip.weeks() + 1, weeks => weeks))
+  }
+}
+
+test "the slip's last days can be sailed in the same seasons, and no later one" (seed: u64) {
+  var rng = random.new(seed)
+  (drawn, planned) = long_voyage(edit rng, most_dates: each(0, 4))
+  slow = Model(drawn)
+  for index, slip in slips(drawn, planned) {
+    for delay in max(slip.days - 7, 0)..=slip.days + 7 {
+      expect slow.can_finish(planned, index, delay) == (delay <= slip.days)
+    }
   }
 }
 

@@ -64,13 +64,13 @@ fn slipping(voyage: Voyage, slip: Slip, departure: Int, row: Int) -> Label {
     }
   }
 
-  if slip.weeks == 0 {
+  if slip.weeks() == 0 {
     return Label { text: "Can’t slip a week ({limit})", style: "tight" }
   }
 
-  latest = date_text(departure + 7 * slip.weeks)
+  latest = date_text(departure + 7 * slip.weeks())
   Label {
-    text: "Can slip {slip.weeks.with_noun("week", "weeks")}, to {latest} ({limit})",
+    text: "Can slip {slip.weeks().with_noun("week", "weeks")}, to {latest} ({limit})",
     style: "slack",
   }
 }

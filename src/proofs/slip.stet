@@ -36,8 +36,8 @@ spec fn is_own_slip(passage: Passage, index: Int, planned: Int, count: Int, own:
   slip = own
     else return is_open(passage, planned, last_day)
       and every date in 0..count { passage.promises[date].bound == :earliest }
-  latest = planned + 7 * slip.weeks
-  slip.weeks >= 0
+  latest = planned + 7 * slip.weeks()
+  slip.weeks() >= 0
     and is_open(passage, planned, latest + passage.days)
     and every date in 0..count {
       is_kept(passage.promises[date], latest, latest + passage.days)
@@ -71,9 +71,9 @@ spec fn is_allowance(
   allowance: Slip?,
 ) -> Bool {
   if allowance is some(slip) {
-    slip.weeks >= 0
-      and every at in first..planned.size { bears(voyage, planned, at, lag + slip.weeks) }
-      and breaks_at(voyage, planned, first, lag + slip.weeks + 1, slip.limit)
+    slip.weeks() >= 0
+      and every at in first..planned.size { bears(voyage, planned, at, lag + slip.weeks()) }
+      and breaks_at(voyage, planned, first, lag + slip.weeks() + 1, slip.limit)
   } else {
     every at in first..min(planned.size, voyage.passages.size) {
       at < 0
@@ -84,19 +84,19 @@ spec fn is_allowance(
 }
 
 spec fn is_safe_slip(voyage: Voyage, planned: [Int], index: Int, slip: Slip) -> Bool {
-  lag = spare_weeks(voyage, planned, index + 1) + slip.weeks
-  slip.weeks >= 0
-    and can_slip(voyage, planned, index, slip.weeks)
+  lag = spare_weeks(voyage, planned, index + 1) + slip.weeks()
+  slip.weeks() >= 0
+    and can_slip(voyage, planned, index, slip.weeks())
     and every at in index..planned.size { bears(voyage, planned, at, lag) }
 }
 
 spec fn is_tight_slip(voyage: Voyage, planned: [Int], index: Int, slip: Slip) -> Bool {
   if not 0 <= index < min(planned.size, voyage.passages.size) { return false }
-  lag = spare_weeks(voyage, planned, index + 1) + slip.weeks + 1
+  lag = spare_weeks(voyage, planned, index + 1) + slip.weeks() + 1
   stayed = planned[index] - arrival_before(voyage, planned, index)
   match slip.limit {
     :season_of(_) | :date_of(_, _) => breaks_at(voyage, planned, index, lag, slip.limit)
-    :longest_stay => stayed + 7 * slip.weeks == 7 * voyage.passages[index].stay.max_weeks
+    :longest_stay => stayed + 7 * slip.weeks() == 7 * voyage.passages[index].stay.max_weeks
       and every at in index..planned.size { bears(voyage, planned, at, lag) }
   }
 }
@@ -111,7 +111,7 @@ proof fn allowance_covers(
   weeks: Int,
 ) {
   require is_allowance(voyage, planned, first, lag, allowance)
-  require weeks <= (allowance?.weeks else weeks)
+  require weeks <= (allowance?.weeks() else weeks)
   claim every at in first..planned.size { bears(voyage, planned, at, lag + weeks) }
 }
 
@@ -131,13 +131,14 @@ proof fn allowances_join(voyage: Voyage, planned: [Int], index: Int, own: Slip?,
     planned,
     index,
     spare_weeks(voyage, planned, index + 1),
-    tighter(own, onward),
+    if onward is some(later) { some(tighter(own, later)) } else { own },
   )
 
   lag = spare_weeks(voyage, planned, index + 1)
-  if tighter(own, onward) is some(slip) {
-    allowance_covers(voyage, planned, index + 1, lag, onward, slip.weeks)
-    prove bears(voyage, planned, index, lag + slip.weeks)
+  joined = if onward is some(later) { some(tighter(own, later)) } else { own }
+  if joined is some(slip) {
+    allowance_covers(voyage, planned, index + 1, lag, onward, slip.weeks())
+    prove bears(voyage, planned, index, lag + slip.weeks())
   }
 }
 
@@ -148,22 +149,18 @@ proof fn slip_is_exact(voyage: Voyage, planned: [Int], index: Int, allowance: Sl
   require {
     stayed = (planned[index] - arrival_before(voyage, planned, index)) / 7
     left = voyage.passages[index].stay.max_weeks - stayed
-    if allowance is some(allowed) and allowed.weeks <= left {
-      slip == allowed
-    } else {
-      slip.weeks == left and slip.limit is :longest_stay
-    }
+    slip == tighter(allowance, Slip { days: 7 * left, limit: :longest_stay })
   }
 
   claim is_safe_slip(voyage, planned, index, slip) and is_tight_slip(voyage, planned, index, slip)
 
   lag = spare_weeks(voyage, planned, index + 1)
-  allowance_covers(voyage, planned, index, lag, allowance, slip.weeks)
+  allowance_covers(voyage, planned, index, lag, allowance, slip.weeks())
 }
 
 proof fn slip_finishes(voyage: Voyage, planned: [Int], index: Int, slip: Slip, weeks: Int) {
   require is_legal(voyage, planned), is_safe_slip(voyage, planned, index, slip)
-  require 0 <= weeks <= slip.weeks
+  require 0 <= weeks <= slip.weeks()
   claim finishes_late(voyage, planned, index, weeks, catching_up(voyage, planned, index, weeks))
 
   // `is_open` stops at the end of the calendar, but no legal itinerary gets past that.
@@ -176,13 +173,13 @@ proof fn slip_finishes(voyage: Voyage, planned: [Int], index: Int, slip: Slip, w
 }
 
 proof fn safe_slip_catches_up(voyage: Voyage, planned: [Int], index: Int, slip: Slip) {
-  about can_catch_up(voyage, planned, index, slip.weeks)
+  about can_catch_up(voyage, planned, index, slip.weeks())
   claim if is_legal(voyage, planned) and is_safe_slip(voyage, planned, index, slip) {
-    can_catch_up(voyage, planned, index, slip.weeks)
+    can_catch_up(voyage, planned, index, slip.weeks())
   }
 
   if is_legal(voyage, planned) and is_safe_slip(voyage, planned, index, slip) {
-    prove every weeks in 0..=slip.weeks {
+    prove every weeks in 0..=slip.weeks() {
       finishes_late(voyage, planned, index, weeks, catching_up(voyage, planned, index, weeks))
     } by {
       slip_finishes(voyage, planned, index, slip, weeks)
@@ -211,7 +208,7 @@ proof fn no_later_finish(
 ) {
   require is_legal(voyage, planned), is_tight_slip(voyage, planned, index, slip)
   require finishes_late(voyage, planned, index, weeks, actual)
-  claim weeks <= slip.weeks
+  claim weeks <= slip.weeks()
 
   if slip.limit is :season_of(blamed) | :date_of(blamed, _) {
     lag_lasts(voyage, planned, index, weeks, actual, blamed)
@@ -219,15 +216,15 @@ proof fn no_later_finish(
 }
 
 proof fn tight_slip_is_longest(voyage: Voyage, planned: [Int], index: Int, slip: Slip) {
-  about is_longest(voyage, planned, index, slip.weeks)
+  about is_longest(voyage, planned, index, slip.weeks())
   claim if is_legal(voyage, planned) and is_tight_slip(voyage, planned, index, slip) {
-    is_longest(voyage, planned, index, slip.weeks)
+    is_longest(voyage, planned, index, slip.weeks())
   }
 
   if is_legal(voyage, planned) and is_tight_slip(voyage, planned, index, slip) {
     prove every weeks: Int {
       every actual: List<Int> {
-        if finishes_late(voyage, planned, index, weeks, actual) { weeks <= slip.weeks }
+        if finishes_late(voyage, planned, index, weeks, actual) { weeks <= slip.weeks() }
       }
     } by {
       no_later_finish(voyage, planned, index, slip, weeks, actual)
@@ -250,13 +247,13 @@ proof fn tight_slip_blames_rightly(voyage: Voyage, planned: [Int], index: Int, s
   }
 
   if is_legal(voyage, planned) and is_tight_slip(voyage, planned, index, slip) {
-    late = catching_up(voyage, planned, index, slip.weeks + 1)
-    lag = spare_weeks(voyage, planned, index + 1) + slip.weeks + 1
+    late = catching_up(voyage, planned, index, slip.weeks() + 1)
+    lag = spare_weeks(voyage, planned, index + 1) + slip.weeks() + 1
     prove every at in 0..planned.size {
       keeps_plan(voyage.passages[at], planned[at], late[at])
         == (at < index or bears(voyage, planned, at, lag))
     } by {
-      bears_with_plan(voyage, planned, index, slip.weeks + 1, at)
+      bears_with_plan(voyage, planned, index, slip.weeks() + 1, at)
     }
 
     if slip.limit is :season_of(blamed) | :date_of(blamed, _) {
