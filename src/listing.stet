@@ -1,7 +1,7 @@
 // The plan as text, with a line for each passage.
 import time
 import ./planner { Itinerary }
-import ./slip { Limit }
+import ./slip { Limit, Slip }
 import ./voyage { Voyage }
 
 fn date(day: Int) -> time.Date { time.Date.from_day_number(day) }
@@ -14,6 +14,11 @@ fn sailing(voyage: Voyage, departures: [Int], index: Size) -> Text {
   stay = counted(voyage.stay_weeks(departures, index), "week")
   (leaves, arrives) = (date(departures[index]), date(departures[index] + passage.days))
   "{index + 1}. {passage.name}: stay {stay}, leave {leaves}, arrive {arrives}"
+}
+
+fn length(slip: Slip) -> Text {
+  weeks = counted(slip.weeks(), "week")
+  if slip.odd_days() == 0 { weeks } else { "{weeks} {counted(slip.odd_days(), "day")}" }
 }
 
 fn reason(voyage: Voyage, limit: Limit) -> Text {
@@ -44,7 +49,7 @@ pub fn text(voyage: Voyage, itinerary: Itinerary) -> Text {
   var lines = List.filled_by(departures.size, index => sailing(voyage, departures, index))
   if departures.size == voyage.passages.size {
     for index, room in slip.slips(voyage, departures) {
-      lines[index] += ", slip {counted(room.weeks(), "week")} ({reason(voyage, room.limit)})"
+      lines[index] += ", slip {length(room)} ({reason(voyage, room.limit)})"
     }
 
     lines.push(total(voyage, itinerary))

@@ -41,10 +41,10 @@ fn after(text: Str, lead: Str) -> Text {
 }
 
 fn slip_from_chart(words: Str, number: Int) -> Text {
-  weeks: Text = if words.starts_with("Can’t") {
-    "0 weeks"
-  } else {
-    after(words, "slip ").cut(',').0
+  var length: Text = "0 weeks"
+  if words.strip_prefix("Can slip ") is some(rest) {
+    given = rest.cut(',').0
+    length = if given.contains("week") { given } else { "0 weeks {given}" }
   }
 
   blamed = after(words, "(").trim_suffix(")")
@@ -57,7 +57,7 @@ fn slip_from_chart(words: Str, number: Int) -> Text {
     [] => panic("nothing is blamed")
   }
 
-  "slip {weeks} ({reason})"
+  "slip {length} ({reason})"
 }
 
 // Copies the plan off the picture: the days from its line, and the rest from its words.

@@ -149,16 +149,22 @@ const atlantic: List<Text> = [
     """,
 ]
 
-// Lists the first passages across the Atlantic, with these lines added to each.
-fn expect_list(dates: [Str], expected: CommandResult) {
+// Returns the first passages across the Atlantic, with these lines added to each.
+fn crossing(dates: [Str]) -> Text {
   var input = "start 2027-05-03\n"
   for index, lines in dates {
     input += "{atlantic[index]}\n"
     for line in lines.lines() { input += "  {line}\n" }
   }
 
+  input
+}
+
+fn expect_list_of(input: Str, expected: CommandResult) {
   with_tool(() => { expect run_command("--list", input: input) == expected })
 }
+
+fn expect_list(dates: [Str], expected: CommandResult) { expect_list_of(crossing(dates), expected) }
 
 fn stuck_in_las_palmas(stdout: Str) -> CommandResult {
   CommandResult {
@@ -252,4 +258,75 @@ test "a mistake in a date gives no list" with scenarios {
       "line 7: `arrive` needs `from` or `by` and a date, such as by 2027-10-10: family flies in",
     ),
   )
+}
+
+test "a season leaves odd days" with scenarios {
+  stdout = """
+    1. Falmouth to Las Palmas: stay 5 weeks, leave 2027-06-07, arrive 2027-06-21, slip 16 weeks 3 days (passage 1: season)
+    Total score 126
+
+    """
+  input = crossing([""]).replace("0 to 20", "0 to 30")
+  expect_list_of(input, CommandResult { stdout })
+}
+
+test "the family's flights leave one day to wait for weather" with scenarios {
+  stdout = """
+    1. Falmouth to Las Palmas: stay 5 weeks, leave 2027-06-07, arrive 2027-06-21, slip 15 weeks (stay limit)
+    2. Las Palmas to St Lucia: stay 25 weeks, leave 2027-12-13, arrive 2028-01-03, slip 0 weeks 1 day (passage 2: arrive by 2028-01-04)
+    Total score 296 (315 without the dates)
+
+    """
+  input = crossing(["", "arrive by 2028-01-04: family flies in"]).replace("4 to 24", "4 to 30")
+  expect_list_of(input, CommandResult { stdout })
+}
+
+test "six days aren't a week" with scenarios {
+  stdout = """
+    1. Falmouth to Las Palmas: stay 5 weeks, leave 2027-06-07, arrive 2027-06-21, slip 15 weeks (stay limit)
+    2. Las Palmas to St Lucia: stay 28 weeks, leave 2028-01-03, arrive 2028-01-24, slip 0 weeks 6 days (passage 2: leave by 2028-01-09)
+    Total score 315 (315 without the dates)
+
+    """
+  input = crossing(["", "leave by 2028-01-09: visas run out"]).replace("4 to 24", "4 to 30")
+  expect_list_of(input, CommandResult { stdout })
+}
+
+test "seven days are a week, with no odd days" with scenarios {
+  stdout = """
+    1. Falmouth to Las Palmas: stay 5 weeks, leave 2027-06-07, arrive 2027-06-21, slip 15 weeks (stay limit)
+    2. Las Palmas to St Lucia: stay 28 weeks, leave 2028-01-03, arrive 2028-01-24, slip 1 week (passage 2: leave by 2028-01-10)
+    Total score 315 (315 without the dates)
+
+    """
+  input = crossing(["", "leave by 2028-01-10: visas run out"]).replace("4 to 24", "4 to 30")
+  expect_list_of(input, CommandResult { stdout })
+}
+
+test "the canal booking gives an earlier passage its odd day" with scenarios {
+  stdout = """
+    1. Falmouth to Las Palmas: stay 19 weeks, leave 2027-09-13, arrive 2027-09-27, slip 1 week (stay limit)
+    2. Las Palmas to St Lucia: stay 14 weeks, leave 2028-01-03, arrive 2028-01-24, slip 1 week 1 day (passage 3: arrive by 2028-03-09)
+    3. St Lucia to Panama: stay 5 weeks, leave 2028-02-28, arrive 2028-03-08, slip 0 weeks 1 day (passage 3: arrive by 2028-03-09)
+    Total score 323 (387 without the dates)
+
+    """
+  input = crossing(["leave from 2027-09-13: house sale", "", "arrive by 2028-03-09: canal booking"])
+  expect_list_of(input, CommandResult { stdout })
+}
+
+test "a later season gives an earlier passage its odd days" with scenarios {
+  stdout = """
+    1. Falmouth to Las Palmas: stay 5 weeks, leave 2027-06-07, arrive 2027-06-21, slip 5 weeks (stay limit)
+    2. Las Palmas to St Lucia: stay 28 weeks, leave 2028-01-03, arrive 2028-01-24, slip 8 weeks 4 days (passage 3: season)
+    3. St Lucia to Panama: stay 10 weeks, leave 2028-04-03, arrive 2028-04-15, slip 6 weeks 4 days (passage 3: season)
+    Total score 411
+
+    """
+  input = crossing(["", "", ""])
+    .replace("0 to 20", "0 to 10")
+    .replace("4 to 24", "20 to 50")
+    .replace("4 to 20", "8 to 20")
+    .replace("9 days", "12 days")
+  expect_list_of(input, CommandResult { stdout })
 }

@@ -18,6 +18,7 @@ pub type Limit = longest_stay | season_of(Int) | date_of(passage: Int, date: Int
 pub data Slip { days: Int, limit: Limit }
 
 pub fn Slip.weeks(self) -> Int { @days / 7 }
+pub fn Slip.odd_days(self) -> Int { @days % 7 }
 
 // The passage has no forbidden day from `first` to `last`, as far as the calendar goes.
 pub spec fn is_open(passage: Passage, first: Int, last: Int) -> Bool {

@@ -53,6 +53,11 @@ fn sailing(passage: Passage, departure: Int) -> Label {
   Label { text: "{dates} · {passage.days.with_noun("day", "days")} · score {score}" }
 }
 
+fn length(slip: Slip) -> Text {
+  (weeks, days) = (slip.weeks().with_noun("week"), slip.odd_days().with_noun("day"))
+  if slip.weeks() == 0 { days } else if slip.odd_days() == 0 { weeks } else { "{weeks} {days}" }
+}
+
 fn slipping(voyage: Voyage, slip: Slip, departure: Int, row: Int) -> Label {
   limit = match slip.limit {
     :longest_stay => "stay limit"
@@ -64,14 +69,13 @@ fn slipping(voyage: Voyage, slip: Slip, departure: Int, row: Int) -> Label {
     }
   }
 
-  if slip.weeks() == 0 {
-    return Label { text: "Can’t slip a week ({limit})", style: "tight" }
+  if slip.days == 0 {
+    return Label { text: "Can’t slip a day ({limit})", style: "tight" }
   }
 
-  latest = date_text(departure + 7 * slip.weeks())
   Label {
-    text: "Can slip {slip.weeks().with_noun("week", "weeks")}, to {latest} ({limit})",
-    style: "slack",
+    text: "Can slip {length(slip)}, to {date_text(departure + slip.days)} ({limit})",
+    style: if slip.weeks() == 0 { "tight" } else { "slack" },
   }
 }
 

@@ -44,9 +44,9 @@ test "a slip is drawn to its latest departure, and says what stops it" {
   expect dotted_days(chart, "last-departure") == [day("2027-02-21")]
   expect chart.contains(
     each(
-      ">Can slip 5 weeks, to 5 Feb 2027 (season of passage 2)<",
-      ">Can slip 5 weeks, to 19 Feb 2027 (season closes)<",
-      ">Can’t slip a week (stay limit)<",
+      ">Can slip 5 weeks 2 days, to 7 Feb 2027 (season of passage 2)<",
+      ">Can slip 5 weeks 2 days, to 21 Feb 2027 (season closes)<",
+      ">Can’t slip a day (stay limit)<",
       ">Last departure this season: 21 Feb 2027<",
       ">No forbidden season ahead<",
     )
@@ -58,10 +58,10 @@ test "the words name the passage whose season closes, however far on that is" {
   closing = passage(0, 40, days: 7, forbidden: [between("03-01", "06-30")])
   chart = Chart(chart_of(voyage_from("2027-01-01", [open, open, open, closing])))
   expect List.filled_by(4, row => chart.words_beside(row)[2]) == [
-    "Can slip 4 weeks, to 29 Jan 2027 (season of passage 4)",
-    "Can slip 4 weeks, to 5 Feb 2027 (season of passage 4)",
-    "Can slip 4 weeks, to 12 Feb 2027 (season of passage 4)",
-    "Can slip 4 weeks, to 19 Feb 2027 (season closes)",
+    "Can slip 4 weeks 2 days, to 31 Jan 2027 (season of passage 4)",
+    "Can slip 4 weeks 2 days, to 7 Feb 2027 (season of passage 4)",
+    "Can slip 4 weeks 2 days, to 14 Feb 2027 (season of passage 4)",
+    "Can slip 4 weeks 2 days, to 21 Feb 2027 (season closes)",
   ]
 }
 
@@ -70,10 +70,23 @@ test "the words give the date that ends a slip, and whose it is" {
   chart = chart_of(voyage_from("2027-01-01", [passage(0, 40, days: 7), booked]))
   expect chart.contains(
     each(
-      ">Can slip 1 week, to 8 Jan 2027 (passage 2: arrive by 25 Jan 2027)<",
-      ">Can slip 1 week, to 15 Jan 2027 (arrive by 25 Jan 2027)<",
+      ">Can slip 1 week 3 days, to 11 Jan 2027 (passage 2: arrive by 25 Jan 2027)<",
+      ">Can slip 1 week 3 days, to 18 Jan 2027 (arrive by 25 Jan 2027)<",
     )
   )
+}
+
+test "a slip of less than a week is given in days, and in red" {
+  (deadline, class, words) = each(
+    ("2028-01-03", "tight", "Can’t slip a day (arrive by 3 Jan 2028)"),
+    ("2028-01-04", "tight", "Can slip 1 day, to 14 Dec 2027 (arrive by 4 Jan 2028)"),
+    ("2028-01-09", "tight", "Can slip 6 days, to 19 Dec 2027 (arrive by 9 Jan 2028)"),
+    ("2028-01-10", "slack", "Can slip 1 week, to 20 Dec 2027 (arrive by 10 Jan 2028)"),
+    ("2028-01-11", "slack", "Can slip 1 week 1 day, to 21 Dec 2027 (arrive by 11 Jan 2028)"),
+  )
+  booked = passage(0, 9, days: 21, promises: [promised(:arrive, :latest, deadline)])
+  line = Chart(chart_of(voyage_from("2027-12-13", [booked]))).lines_beside(0)[2]
+  expect line.text == words and line.attribute("class") == class
 }
 
 test "the months reach as far as the longest slip" {

@@ -384,8 +384,10 @@ fn slip_words(voyage: Voyage, slip: Slip, departure: Int, row: Int) -> Text {
     "stay limit"
   }
 
-  if slip.weeks() == 0 { return "Can’t slip a week ({reason})" }
-  "Can slip {counted(slip.weeks(), "week")}, to {written(departure + 7 * slip.weeks())} ({reason})"
+  if slip.days == 0 { return "Can’t slip a day ({reason})" }
+  parts = [(slip.days / 7, "week"), (slip.days % 7, "day")].filter(((count, _)) => count > 0)
+  length = parts.map(((count, unit)) => counted(count, unit)).join(" ")
+  "Can slip {length}, to {written(departure + slip.days)} ({reason})"
 }
 
 test "the words beside a planned passage give its dates, its slip and what ends that" (seed: u64) {
@@ -405,6 +407,14 @@ test "the words beside a planned passage give its dates, its slip and what ends 
     })
 
     expect drawn.chart.words_beside(row) == words + date_lines(drawn.voyage.passages[row])
+  }
+}
+
+test "a slip's words are red just if it's less than a week" (seed: u64) {
+  drawn = charted(seed, most_dates: each(0, 4))
+  for row, slip in drawn.slips() {
+    expect drawn.chart.lines_beside(row)[2].attribute("class")
+      == if slip.days < 7 { "tight" } else { "slack" }
   }
 }
 
