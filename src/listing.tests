@@ -99,3 +99,18 @@ test "the list and the chart tell the same plan" (seed: u64) {
     expect list_of(drawn) == list_from_chart(chart).join("\n") + "\n"
   }
 }
+
+// Reads the days in a line's slip, such as "slip 2 weeks 5 days".
+fn listed_delay(line: Str) -> Int {
+  numbers = after(line, ", slip ").cut('(').0.words().filter_map(word => word.to_int())
+  7 * numbers[0] + numbers[1..].sum()
+}
+
+test "each amber area is as many days wide as the list's slip" (seed: u64) {
+  var rng = random.new(seed)
+  drawn = long_voyage(edit rng, most_dates: each(0, 4)).0
+  chart = Chart(page.svg(drawn, planner.best_itinerary(drawn)))
+  delays = list_of(drawn).lines()[..drawn.passages.size].map(line => listed_delay(line))
+  expect chart.lines("slip-area").map(area => area[1].day - area[0].day)
+    == delays.filter(days => days > 0)
+}

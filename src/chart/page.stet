@@ -23,7 +23,7 @@ fn last_day_shown(voyage: Voyage, itinerary: Itinerary, slips: [Slip]) -> Int {
 
   var last = voyage.stay_start(departures, departures.size)
   for row, slip in slips {
-    last = max(last, departures[row] + 7 * slip.weeks() + voyage.passages[row].days)
+    last = max(last, departures[row] + slip.days + voyage.passages[row].days)
   }
 
   last

@@ -40,7 +40,7 @@ test "a slip is drawn to its latest departure, and says what stops it" {
   closing = passage(1, 9, days: 7, forbidden: [between("03-01", "06-30")])
   trip = voyage_from("2027-01-01", [passage(0, 40, days: 7), closing, passage(2, 2, days: 7)])
   chart = chart_of(trip)
-  expect slip_ends(chart) == [day("2027-02-05"), day("2027-02-19")]
+  expect slip_ends(chart) == [day("2027-02-07"), day("2027-02-21")]
   expect dotted_days(chart, "last-departure") == [day("2027-02-21")]
   expect chart.contains(
     each(
@@ -93,6 +93,13 @@ test "the months reach as far as the longest slip" {
   trip = voyage_from("2027-01-01", [passage(0, 100, days: 7), passage(0, 0, days: 7)])
   chart = chart_of(trip)
   expect slip_ends(chart) == [day("2027-01-01") + 700]
+}
+
+test "the amber area and the months reach a slip's odd days, even if it has no weeks" {
+  booked = passage(52, 53, days: 1, promises: [promised(:arrive, :latest, "2028-02-01")])
+  chart = chart_of(voyage_from("2027-01-30", [booked]))
+  expect slip_ends(chart) == [day("2028-01-31")]
+  expect Chart(chart).last_day() == day("2028-04-30")
 }
 
 test "the chart names the first passage that can't be reached, and shows what was tried" {

@@ -47,7 +47,7 @@ fn Charted.last_arrival(self) -> Int {
   if @itinerary.refused.max() is some(day) { return day + @voyage.passages[planned.size].days }
   var last = planned[0]
   for row, slip in @slips() {
-    last = max(last, planned[row] + 7 * slip.weeks() + @voyage.passages[row].days)
+    last = max(last, planned[row] + slip.days + @voyage.passages[row].days)
   }
 
   last
@@ -191,9 +191,9 @@ test "each amber area runs from the planned sailing to the latest one" (seed: u6
   planned = drawn.itinerary.departures
   var areas = List<List<Spot>>(), bars = List<List<Spot>>()
   for row, slip in drawn.slips() {
-    if slip.weeks() == 0 { continue }
+    if slip.days == 0 { continue }
     (leaves, arrives) = drawn.crossing(row, planned[row])
-    (leaves_late, arrives_late) = drawn.crossing(row, planned[row] + 7 * slip.weeks())
+    (leaves_late, arrives_late) = drawn.crossing(row, planned[row] + slip.days)
     areas.push([leaves, leaves_late, arrives_late, arrives])
     bars.push([leaves, leaves_late])
   }

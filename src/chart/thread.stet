@@ -36,10 +36,10 @@ pub fn route(layout: Layout, voyage: Voyage, departures: [Int]) -> Html {
 // Shades all that the passage sweeps over as it slips, under a bar that ends on the latest
 // departure.
 pub fn slip_area(layout: Layout, passage: Passage, departure: Int, slip: Slip, row: Int) -> Html {
-  if slip.weeks() == 0 { return "" }
+  if slip.days == 0 { return "" }
   top = layout.band_top(row)
   bottom = top + band_height
-  latest = departure + 7 * slip.weeks()
+  latest = departure + slip.days
   [leaves, arrives, leaves_late, arrives_late] = [
     departure,
     departure + passage.days,
