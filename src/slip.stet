@@ -18,18 +18,23 @@ pub type Limit = longest_stay | season_of(Int) | date_of(passage: Int, date: Int
 pub data Slip { days: Int, limit: Limit }
 
 pub fn Slip.weeks(self) -> Int { @days / 7 }
-pub fn Slip.odd_days(self) -> Int { @days % 7 }
+
+pub fn Slip.odd_days(self) -> Int {
+  claim if @days >= 0 { 0 <= result <= 6 and 7 * @weeks() + result == @days }
+
+  @days % 7
+}
 
 // The passage has no forbidden day from `first` to `last`, as far as the calendar goes.
 pub spec fn is_open(passage: Passage, first: Int, last: Int) -> Bool {
   every day in first..=min(last, last_day) { not is_forbidden(passage, day) }
 }
 
-// Leaving up to this many weeks late doesn't overrun the stay, meet a forbidden day or miss a date.
-pub spec fn can_slip(voyage: Voyage, departures: [Int], index: Int, weeks: Int) -> Bool {
+// Leaving up to this many days late doesn't overrun the stay, meet a forbidden day or miss a date.
+pub spec fn can_slip(voyage: Voyage, departures: [Int], index: Int, days: Int) -> Bool {
   if not 0 <= index < min(departures.size, voyage.passages.size) { return false }
   passage = voyage.passages[index]
-  latest = departures[index] + 7 * weeks
+  latest = departures[index] + days
   latest - arrival_before(voyage, departures, index) <= 7 * passage.stay.max_weeks
     and is_open(passage, departures[index], latest + passage.days)
     and meets_dates(passage, latest)
@@ -46,19 +51,30 @@ pub spec fn keeps_plan(passage: Passage, planned: Int, actual: Int) -> Bool {
   is_same_season(passage, planned, actual) and meets_dates(passage, actual)
 }
 
-// `actual` keeps to the plan until this passage, leaves this many weeks late, and still finishes
+// These departures keep every season and date, and every stay's minimum and maximum. Unlike an
+// itinerary's, their stays needn't be whole weeks.
+pub spec fn is_sailable(voyage: Voyage, departures: [Int]) -> Bool {
+  departures.size <= voyage.passages.size and every index, departure in departures {
+    passage = voyage.passages[index]
+    stayed = departure - arrival_before(voyage, departures, index)
+    is_allowed_departure(passage, departure)
+      and 7 * passage.stay.min_weeks <= stayed <= 7 * passage.stay.max_weeks
+  }
+}
+
+// `actual` keeps to the plan until this passage, leaves this many days late, and still finishes
 // the voyage within its stays and dates, and in the planned seasons.
 pub spec fn finishes_late(
   voyage: Voyage,
   planned: [Int],
   index: Int,
-  weeks: Int,
+  days: Int,
   actual: [Int],
 ) -> Bool {
   0 <= index < planned.size
     and actual.size == planned.size
-    and is_legal(voyage, actual)
-    and actual[index] == planned[index] + 7 * weeks
+    and is_sailable(voyage, actual)
+    and actual[index] == planned[index] + days
     and every at in 0..planned.size {
       (at >= index or actual[at] == planned[at])
         and is_same_season(voyage.passages[at], planned[at], actual[at])
@@ -75,24 +91,27 @@ pub spec fn spare_weeks(voyage: Voyage, planned: [Int], count: Int) -> Int {
 
 // The departures if this passage leaves late, and each later stay is cut as far as it has to be,
 // and may be, to get back to the plan.
-pub spec fn catching_up(voyage: Voyage, planned: [Int], index: Int, weeks: Int) -> [Int] {
+pub spec fn catching_up(voyage: Voyage, planned: [Int], index: Int, days: Int) -> [Int] {
   range_list(0, planned.size).map(at => {
     made_up = spare_weeks(voyage, planned, at + 1) - spare_weeks(voyage, planned, index + 1)
-    if at < index { planned[at] } else { planned[at] + 7 * max(weeks - made_up, 0) }
+    if at < index { planned[at] } else { planned[at] + max(days - 7 * made_up, 0) }
   })
 }
 
-pub spec fn can_catch_up(voyage: Voyage, planned: [Int], index: Int, most_weeks: Int) -> Bool {
-  most_weeks >= 0 and every weeks in 0..=most_weeks {
-    finishes_late(voyage, planned, index, weeks, catching_up(voyage, planned, index, weeks))
+// After a delay of whole weeks, the stays are still whole weeks too.
+pub spec fn can_catch_up(voyage: Voyage, planned: [Int], index: Int, most_days: Int) -> Bool {
+  most_days >= 0 and every days in 0..=most_days {
+    actual = catching_up(voyage, planned, index, days)
+    finishes_late(voyage, planned, index, days, actual)
+      and (days % 7 != 0 or is_legal(voyage, actual))
   }
 }
 
 // However the later stays are chosen, there's no finishing after a longer delay than this.
-pub spec fn is_longest(voyage: Voyage, planned: [Int], index: Int, most_weeks: Int) -> Bool {
-  every weeks: Int {
+pub spec fn is_longest(voyage: Voyage, planned: [Int], index: Int, most_days: Int) -> Bool {
+  every days: Int {
     every actual: List<Int> {
-      if finishes_late(voyage, planned, index, weeks, actual) { weeks <= most_weeks }
+      if finishes_late(voyage, planned, index, days, actual) { days <= most_days }
     }
   }
 }
@@ -105,12 +124,15 @@ pub spec fn is_first_missed_date(passage: Passage, departure: Int, date: Int) ->
     and every earlier in 0..date { is_kept(passage.promises[earlier], departure, arrival) }
 }
 
-// Catching up from one week more than the slip, the first passage to miss its season or a date is
-// the one that's blamed, and a date only if it keeps its season. The stay is only blamed if none
-// misses either, and the stay would be too long.
+// The shortest delay of whole weeks that's longer than the slip, in days.
+pub spec fn next_week(slip: Slip) -> Int { 7 * (slip.days / 7 + 1) }
+
+// Catching up from one more whole week, the first passage to miss its season or a date is the one
+// that's blamed, and a date only if it keeps its season. The stay is only blamed if none misses
+// either, and the stay would be too long. It leaves no odd days.
 pub spec fn blames_rightly(voyage: Voyage, planned: [Int], index: Int, slip: Slip) -> Bool {
   if not 0 <= index < planned.size <= voyage.passages.size { return false }
-  late = catching_up(voyage, planned, index, slip.weeks() + 1)
+  late = catching_up(voyage, planned, index, next_week(slip))
   first_missed = range_list(0, planned.size)
     .find_where(at => not keeps_plan(voyage.passages[at], planned[at], late[at]))
 
@@ -121,6 +143,7 @@ pub spec fn blames_rightly(voyage: Voyage, planned: [Int], index: Int, slip: Sli
       and is_same_season(voyage.passages[blamed], planned[blamed], late[blamed])
       and is_first_missed_date(voyage.passages[blamed], late[blamed], date)
     :longest_stay => first_missed is none
+      and slip.days % 7 == 0
       and late[index] - arrival_before(voyage, planned, index)
         > 7 * voyage.passages[index].stay.max_weeks
   }
@@ -179,16 +202,16 @@ pub fn slips(voyage: Voyage, departures: [Int]) -> List<Slip> {
   require departures.size == voyage.passages.size
   claim result.size == departures.size
   claim if is_legal(voyage, departures) {
-    every index, slip in result { can_slip(voyage, departures, index, slip.weeks()) }
+    every index, slip in result { can_slip(voyage, departures, index, slip.days) }
   }
 
   // We can finish after any delay up to the slip, and after no longer one.
   claim if is_legal(voyage, departures) {
-    every index, slip in result { can_catch_up(voyage, departures, index, slip.weeks()) }
+    every index, slip in result { can_catch_up(voyage, departures, index, slip.days) }
   }
 
   claim if is_legal(voyage, departures) {
-    every index, slip in result { is_longest(voyage, departures, index, slip.weeks()) }
+    every index, slip in result { is_longest(voyage, departures, index, slip.days) }
   }
 
   claim if is_legal(voyage, departures) {
@@ -208,7 +231,7 @@ pub fn slips(voyage: Voyage, departures: [Int]) -> List<Slip> {
     }
 
     invariant if is_legal(voyage, departures) {
-      is_allowance(voyage, departures, index, spare_weeks(voyage, departures, index), onward)
+      is_allowance(voyage, departures, index, 7 * spare_weeks(voyage, departures, index), onward)
     }
 
     departure = departures[index]

@@ -1,7 +1,7 @@
 // Why the voyage can be finished after a slip, and not after a longer delay.
 //
 // A delay shrinks by each stay's spare weeks as it passes down the voyage. So these proofs measure
-// it as a `lag`: the weeks by which the boat is behind one that made every stay as short as it
+// it as a `lag`: the days by which the boat is behind one that made every stay as short as it
 // could.
 part of slip
 
@@ -36,19 +36,22 @@ spec fn is_own_slip(passage: Passage, index: Int, planned: Int, count: Int, own:
   slip = own
     else return is_open(passage, planned, last_day)
       and every date in 0..count { passage.promises[date].bound == :earliest }
-  latest = planned + 7 * slip.weeks()
-  slip.weeks() >= 0
+  latest = planned + slip.days
+  slip.days >= 0
     and is_open(passage, planned, latest + passage.days)
     and every date in 0..count {
       is_kept(passage.promises[date], latest, latest + passage.days)
     }
-    and is_first_miss(passage, index, planned, latest + 7, slip.limit)
+    and not (is_open(passage, planned, latest + 1 + passage.days) and every date in 0..count {
+      is_kept(passage.promises[date], latest + 1, latest + 1 + passage.days)
+    })
+    and is_first_miss(passage, index, planned, planned + next_week(slip), slip.limit)
 }
 
 // With this lag, the passage still sails in its planned season, and by its dates.
 spec fn bears(voyage: Voyage, planned: [Int], at: Int, lag: Int) -> Bool {
   if not 0 <= at < min(planned.size, voyage.passages.size) { return true }
-  late = planned[at] + 7 * (lag - spare_weeks(voyage, planned, at + 1))
+  late = planned[at] + lag - 7 * spare_weeks(voyage, planned, at + 1)
   can_wait(voyage.passages[at], planned[at], late)
 }
 
@@ -56,7 +59,7 @@ spec fn bears(voyage: Voyage, planned: [Int], at: Int, lag: Int) -> Bool {
 spec fn breaks_at(voyage: Voyage, planned: [Int], first: Int, lag: Int, limit: Limit) -> Bool {
   (:season_of(blamed) | :date_of(blamed, _)) = limit else return false
   if not max(first, 0) <= blamed < min(planned.size, voyage.passages.size) { return false }
-  late = planned[blamed] + 7 * (lag - spare_weeks(voyage, planned, blamed + 1))
+  late = planned[blamed] + lag - 7 * spare_weeks(voyage, planned, blamed + 1)
   is_first_miss(voyage.passages[blamed], blamed, planned[blamed], late, limit)
     and every at in first..blamed { bears(voyage, planned, at, lag) }
 }
@@ -71,9 +74,10 @@ spec fn is_allowance(
   allowance: Slip?,
 ) -> Bool {
   if allowance is some(slip) {
-    slip.weeks() >= 0
-      and every at in first..planned.size { bears(voyage, planned, at, lag + slip.weeks()) }
-      and breaks_at(voyage, planned, first, lag + slip.weeks() + 1, slip.limit)
+    slip.days >= 0
+      and every at in first..planned.size { bears(voyage, planned, at, lag + slip.days) }
+      and any at in first..planned.size { not bears(voyage, planned, at, lag + slip.days + 1) }
+      and breaks_at(voyage, planned, first, lag + next_week(slip), slip.limit)
   } else {
     every at in first..min(planned.size, voyage.passages.size) {
       at < 0
@@ -84,20 +88,29 @@ spec fn is_allowance(
 }
 
 spec fn is_safe_slip(voyage: Voyage, planned: [Int], index: Int, slip: Slip) -> Bool {
-  lag = spare_weeks(voyage, planned, index + 1) + slip.weeks()
-  slip.weeks() >= 0
-    and can_slip(voyage, planned, index, slip.weeks())
+  lag = 7 * spare_weeks(voyage, planned, index + 1) + slip.days
+  slip.days >= 0
+    and can_slip(voyage, planned, index, slip.days)
     and every at in index..planned.size { bears(voyage, planned, at, lag) }
 }
 
 spec fn is_tight_slip(voyage: Voyage, planned: [Int], index: Int, slip: Slip) -> Bool {
   if not 0 <= index < min(planned.size, voyage.passages.size) { return false }
-  lag = spare_weeks(voyage, planned, index + 1) + slip.weeks() + 1
+  lag = 7 * spare_weeks(voyage, planned, index + 1)
   stayed = planned[index] - arrival_before(voyage, planned, index)
+  fills_stay = stayed + slip.days == 7 * voyage.passages[index].stay.max_weeks
   match slip.limit {
-    :season_of(_) | :date_of(_, _) => breaks_at(voyage, planned, index, lag, slip.limit)
-    :longest_stay => stayed + 7 * slip.weeks() == 7 * voyage.passages[index].stay.max_weeks
-      and every at in index..planned.size { bears(voyage, planned, at, lag) }
+    :season_of(_) | :date_of(_, _) => breaks_at(
+      voyage,
+      planned,
+      index,
+      lag + next_week(slip),
+      slip.limit,
+    )
+      and (fills_stay
+        or any at in index..planned.size { not bears(voyage, planned, at, lag + slip.days + 1) })
+    :longest_stay => fills_stay
+      and every at in index..planned.size { bears(voyage, planned, at, lag + next_week(slip)) }
   }
 }
 
@@ -108,11 +121,11 @@ proof fn allowance_covers(
   first: Int,
   lag: Int,
   allowance: Slip?,
-  weeks: Int,
+  days: Int,
 ) {
   require is_allowance(voyage, planned, first, lag, allowance)
-  require weeks <= (allowance?.weeks() else weeks)
-  claim every at in first..planned.size { bears(voyage, planned, at, lag + weeks) }
+  require days <= (allowance?.days else days)
+  claim every at in first..planned.size { bears(voyage, planned, at, lag + days) }
 }
 
 // The tighter of a passage's own slip and the later passages' is what they allow together.
@@ -125,27 +138,39 @@ proof fn allowances_join(voyage: Voyage, planned: [Int], index: Int, own: Slip?,
     voyage.passages[index].promises.size,
     own,
   )
-  require is_allowance(voyage, planned, index + 1, spare_weeks(voyage, planned, index + 1), onward)
+  require is_allowance(
+    voyage,
+    planned,
+    index + 1,
+    7 * spare_weeks(voyage, planned, index + 1),
+    onward,
+  )
   claim is_allowance(
     voyage,
     planned,
     index,
-    spare_weeks(voyage, planned, index + 1),
+    7 * spare_weeks(voyage, planned, index + 1),
     if onward is some(later) { some(tighter(own, later)) } else { own },
   )
 
-  lag = spare_weeks(voyage, planned, index + 1)
+  lag = 7 * spare_weeks(voyage, planned, index + 1)
   joined = if onward is some(later) { some(tighter(own, later)) } else { own }
   if joined is some(slip) {
-    allowance_covers(voyage, planned, index + 1, lag, onward, slip.weeks())
-    prove bears(voyage, planned, index, lag + slip.weeks())
+    allowance_covers(voyage, planned, index + 1, lag, onward, slip.days)
+    prove bears(voyage, planned, index, lag + slip.days)
   }
 }
 
 // The slip is what the passages allow, unless the stay ends sooner.
 proof fn slip_is_exact(voyage: Voyage, planned: [Int], index: Int, allowance: Slip?, slip: Slip) {
   require is_legal(voyage, planned), 0 <= index < planned.size
-  require is_allowance(voyage, planned, index, spare_weeks(voyage, planned, index + 1), allowance)
+  require is_allowance(
+    voyage,
+    planned,
+    index,
+    7 * spare_weeks(voyage, planned, index + 1),
+    allowance,
+  )
   require {
     stayed = (planned[index] - arrival_before(voyage, planned, index)) / 7
     left = voyage.passages[index].stay.max_weeks - stayed
@@ -154,48 +179,54 @@ proof fn slip_is_exact(voyage: Voyage, planned: [Int], index: Int, allowance: Sl
 
   claim is_safe_slip(voyage, planned, index, slip) and is_tight_slip(voyage, planned, index, slip)
 
-  lag = spare_weeks(voyage, planned, index + 1)
-  allowance_covers(voyage, planned, index, lag, allowance, slip.weeks())
+  lag = 7 * spare_weeks(voyage, planned, index + 1)
+  allowance_covers(voyage, planned, index, lag, allowance, slip.days)
+  if slip.limit is :longest_stay {
+    allowance_covers(voyage, planned, index, lag, allowance, next_week(slip))
+  }
 }
 
-proof fn slip_finishes(voyage: Voyage, planned: [Int], index: Int, slip: Slip, weeks: Int) {
+proof fn slip_finishes(voyage: Voyage, planned: [Int], index: Int, slip: Slip, days: Int) {
   require is_legal(voyage, planned), is_safe_slip(voyage, planned, index, slip)
-  require 0 <= weeks <= slip.weeks()
-  claim finishes_late(voyage, planned, index, weeks, catching_up(voyage, planned, index, weeks))
+  require 0 <= days <= slip.days
+  claim finishes_late(voyage, planned, index, days, catching_up(voyage, planned, index, days))
+  claim if days % 7 == 0 { is_legal(voyage, catching_up(voyage, planned, index, days)) }
 
   // `is_open` stops at the end of the calendar, but no legal itinerary gets past that.
   prove every at in 0..planned.size { planned[at] <= last_day } by {
     ends_in_calendar(voyage, planned, at + 1)
   }
 
-  actual = catching_up(voyage, planned, index, weeks)
+  actual = catching_up(voyage, planned, index, days)
   prove every at in 0..planned.size { is_same_season(voyage.passages[at], planned[at], actual[at]) }
 }
 
 proof fn safe_slip_catches_up(voyage: Voyage, planned: [Int], index: Int, slip: Slip) {
-  about can_catch_up(voyage, planned, index, slip.weeks())
+  about can_catch_up(voyage, planned, index, slip.days)
   claim if is_legal(voyage, planned) and is_safe_slip(voyage, planned, index, slip) {
-    can_catch_up(voyage, planned, index, slip.weeks())
+    can_catch_up(voyage, planned, index, slip.days)
   }
 
   if is_legal(voyage, planned) and is_safe_slip(voyage, planned, index, slip) {
-    prove every weeks in 0..=slip.weeks() {
-      finishes_late(voyage, planned, index, weeks, catching_up(voyage, planned, index, weeks))
+    prove every days in 0..=slip.days {
+      actual = catching_up(voyage, planned, index, days)
+      finishes_late(voyage, planned, index, days, actual)
+        and (days % 7 != 0 or is_legal(voyage, actual))
     } by {
-      slip_finishes(voyage, planned, index, slip, weeks)
+      slip_finishes(voyage, planned, index, slip, days)
     }
   }
 }
 
 // No stay is shorter than its minimum, so the lag never shrinks.
-proof fn lag_lasts(voyage: Voyage, planned: [Int], index: Int, weeks: Int, actual: [Int], at: Int) {
-  require is_legal(voyage, planned), finishes_late(voyage, planned, index, weeks, actual)
+proof fn lag_lasts(voyage: Voyage, planned: [Int], index: Int, days: Int, actual: [Int], at: Int) {
+  require is_legal(voyage, planned), finishes_late(voyage, planned, index, days, actual)
   require index <= at < planned.size
   claim actual[at] - planned[at] + 7 * spare_weeks(voyage, planned, at + 1)
-    >= 7 * (spare_weeks(voyage, planned, index + 1) + weeks)
+    >= 7 * spare_weeks(voyage, planned, index + 1) + days
   decreases at - index
 
-  if at > index { lag_lasts(voyage, planned, index, weeks, actual, at - 1) }
+  if at > index { lag_lasts(voyage, planned, index, days, actual, at - 1) }
 }
 
 proof fn no_later_finish(
@@ -203,39 +234,41 @@ proof fn no_later_finish(
   planned: [Int],
   index: Int,
   slip: Slip,
-  weeks: Int,
+  days: Int,
   actual: [Int],
 ) {
   require is_legal(voyage, planned), is_tight_slip(voyage, planned, index, slip)
-  require finishes_late(voyage, planned, index, weeks, actual)
-  claim weeks <= slip.weeks()
+  require finishes_late(voyage, planned, index, days, actual)
+  claim days <= slip.days
 
-  if slip.limit is :season_of(blamed) | :date_of(blamed, _) {
-    lag_lasts(voyage, planned, index, weeks, actual, blamed)
+  lag = 7 * spare_weeks(voyage, planned, index + 1)
+  prove every at in index..planned.size { bears(voyage, planned, at, lag + days) } by {
+    lag_lasts(voyage, planned, index, days, actual, at)
   }
 }
 
 proof fn tight_slip_is_longest(voyage: Voyage, planned: [Int], index: Int, slip: Slip) {
-  about is_longest(voyage, planned, index, slip.weeks())
+  about is_longest(voyage, planned, index, slip.days)
   claim if is_legal(voyage, planned) and is_tight_slip(voyage, planned, index, slip) {
-    is_longest(voyage, planned, index, slip.weeks())
+    is_longest(voyage, planned, index, slip.days)
   }
 
   if is_legal(voyage, planned) and is_tight_slip(voyage, planned, index, slip) {
-    prove every weeks: Int {
+    prove every days: Int {
       every actual: List<Int> {
-        if finishes_late(voyage, planned, index, weeks, actual) { weeks <= slip.weeks() }
+        if finishes_late(voyage, planned, index, days, actual) { days <= slip.days }
       }
     } by {
-      no_later_finish(voyage, planned, index, slip, weeks, actual)
+      no_later_finish(voyage, planned, index, slip, days, actual)
     }
   }
 }
 
-proof fn bears_with_plan(voyage: Voyage, planned: [Int], index: Int, weeks: Int, at: Int) {
+proof fn bears_with_plan(voyage: Voyage, planned: [Int], index: Int, days: Int, at: Int) {
   require is_legal(voyage, planned), 0 <= index < planned.size, 0 <= at < planned.size
-  claim keeps_plan(voyage.passages[at], planned[at], catching_up(voyage, planned, index, weeks)[at])
-    == (at < index or bears(voyage, planned, at, spare_weeks(voyage, planned, index + 1) + weeks))
+  claim keeps_plan(voyage.passages[at], planned[at], catching_up(voyage, planned, index, days)[at])
+    == (at < index
+      or bears(voyage, planned, at, 7 * spare_weeks(voyage, planned, index + 1) + days))
 
   prove is_safe(voyage.passages[at], planned[at])
 }
@@ -247,13 +280,13 @@ proof fn tight_slip_blames_rightly(voyage: Voyage, planned: [Int], index: Int, s
   }
 
   if is_legal(voyage, planned) and is_tight_slip(voyage, planned, index, slip) {
-    late = catching_up(voyage, planned, index, slip.weeks() + 1)
-    lag = spare_weeks(voyage, planned, index + 1) + slip.weeks() + 1
+    late = catching_up(voyage, planned, index, next_week(slip))
+    lag = 7 * spare_weeks(voyage, planned, index + 1) + next_week(slip)
     prove every at in 0..planned.size {
       keeps_plan(voyage.passages[at], planned[at], late[at])
         == (at < index or bears(voyage, planned, at, lag))
     } by {
-      bears_with_plan(voyage, planned, index, slip.weeks() + 1, at)
+      bears_with_plan(voyage, planned, index, next_week(slip), at)
     }
 
     if slip.limit is :season_of(blamed) | :date_of(blamed, _) {
