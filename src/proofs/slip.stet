@@ -94,23 +94,18 @@ spec fn is_safe_slip(voyage: Voyage, planned: [Int], index: Int, slip: Slip) -> 
     and every at in index..planned.size { bears(voyage, planned, at, lag) }
 }
 
+// One more day breaks something, and one more whole week breaks the limit that's blamed.
 spec fn is_tight_slip(voyage: Voyage, planned: [Int], index: Int, slip: Slip) -> Bool {
   if not 0 <= index < min(planned.size, voyage.passages.size) { return false }
   lag = 7 * spare_weeks(voyage, planned, index + 1)
   stayed = planned[index] - arrival_before(voyage, planned, index)
   fills_stay = stayed + slip.days == 7 * voyage.passages[index].stay.max_weeks
+  (day_more, week_more) = (lag + slip.days + 1, lag + next_week(slip))
   match slip.limit {
-    :season_of(_) | :date_of(_, _) => breaks_at(
-      voyage,
-      planned,
-      index,
-      lag + next_week(slip),
-      slip.limit,
-    )
-      and (fills_stay
-        or any at in index..planned.size { not bears(voyage, planned, at, lag + slip.days + 1) })
+    :season_of(_) | :date_of(_, _) => breaks_at(voyage, planned, index, week_more, slip.limit)
+      and (fills_stay or any at in index..planned.size { not bears(voyage, planned, at, day_more) })
     :longest_stay => fills_stay
-      and every at in index..planned.size { bears(voyage, planned, at, lag + next_week(slip)) }
+      and every at in index..planned.size { bears(voyage, planned, at, week_more) }
   }
 }
 
