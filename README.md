@@ -49,11 +49,18 @@ the input, and with 3 if the output can't be written.
 
 ## Reading the chart
 
-The dark line is the itinerary. The amber area is the **slip**: how many weeks late you can leave
-and still sail every later passage in the same season and meet every date, cutting later stays to
-their minimums if you must. The words beside the row say what ends it. The dotted line is the **last
-departure** that beats this passage's own forbidden season, whatever that does to your stays, your
-dates and the later passages.
+The dark line is the itinerary. The amber area is the **slip**: how late you can leave and still
+sail every later passage in the same season and meet every date, cutting later stays by the day to
+their minimums if you must. The words beside the row give its whole weeks, its **odd days** and the
+last day that you may leave, in red if it's less than a week:
+
+    Can slip 2 weeks 5 days, to 26 Nov 2029 (season closes)
+
+The limit in brackets is the first that one more whole week would break. The odd days run up to it,
+unless another season, date or the stay's maximum comes sooner, and then they stop there.
+
+The dotted line is the **last departure** that beats this passage's own forbidden season, whatever
+that does to your stays, your dates and the later passages.
 
 Each date is listed beside its passage, and marked by a purple bar with an arrow toward the days
 that it allows. A date to leave is above its row, and a date to arrive is below it. If a passage
@@ -67,6 +74,8 @@ The voyage above gives:
     2. Las Palmas to St Lucia: stay 24 weeks, leave 2027-12-06, arrive 2027-12-27, slip 0 weeks (passage 2: arrive by 2027-12-27)
     Total score 294 (315 without the dates)
 
+A slip's odd days follow its weeks, as in `slip 2 weeks 5 days` or `slip 0 weeks 1 day`.
+
 With no itinerary, the list has the best one as far as it goes, without slips, and ends with a line
 like one of these:
 
@@ -77,18 +86,19 @@ like one of these:
 
 Proved, for any voyage as it was read, whenever the planner returns an answer:
 - No day of a passage is in a forbidden season, even one that wraps around the new year.
-- Every stay is a whole number of weeks, from its minimum to its maximum.
+- Every stay in the itinerary is a whole number of weeks, from its minimum to its maximum.
 - Every date is met.
 - The total score is right, and no itinerary that keeps those rules scores more. None that scores as
   much leaves any port sooner.
 - If an itinerary exists, one is found. If not, the planner stops at the first passage that no
   itinerary can sail.
-- If the earlier passages left as planned, and you leave late by any whole number of weeks up to the
-  slip, you can still sail that passage and every later one in its planned season, within all your
-  stays and meeting all your dates. After a longer delay you can't, however you choose the later
-  stays.
+- If the earlier passages left as planned, and you leave late by any number of days up to the slip,
+  you can still sail that passage and every later one in its planned season, within all your stays
+  and meeting all your dates. After a delay of whole weeks, the stays can be whole weeks too. Even
+  one day past the slip you can't, however you choose the later stays.
 - The limit that's blamed for a slip is the right one: the first passage that would miss its season
-  or a date after one more week (its season first, then its dates in order), or else the stay.
+  or a date after one more whole week (its season first, then its dates in order), or else the stay,
+  which leaves no odd days.
 - The total without the dates is the planner's best for the same voyage with none, and is never
   less than the total with them.
 - Of the days that were found for a passage that can't be reached, the one that's given is the safe
@@ -102,7 +112,8 @@ chart or the list. These are only tested:
   SVG back by its own month and year headings. The shades, scores, hatching, itinerary, amber areas,
   dotted lines, dates' marks, and the words about the voyage are compared with a separate, slow
   model. Two charts without dates are compared with what they were before there were any.
-- **The list.** For generated voyages, it has to match a list that's copied off the chart.
+- **The list.** For generated voyages, it has to match a list that's copied off the chart, and each
+  slip has to be as many days as its amber area is wide.
 - **The days on which a passage that can't be reached was ready,** against that model.
 - **Reading the file.** Generated voyages read back as they were written, and a sample's words are
   spoiled one at a time, and its lines repeated and misplaced, to see that each mistake is reported.
