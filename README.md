@@ -92,18 +92,19 @@ Proved, for any voyage as it was read, whenever the planner returns an answer:
   much leaves any port sooner.
 - If an itinerary exists, one is found. If not, the planner stops at the first passage that no
   itinerary can sail.
-- If the earlier passages left as planned, and you leave late by any number of days up to the slip,
-  you can still sail that passage and every later one in its planned season, within all your stays
-  and meeting all your dates. After a delay of whole weeks, the stays can be whole weeks too. Even
-  one day past the slip you can't, however you choose the later stays.
-- The limit that's blamed for a slip is the right one: the first passage that would miss its season
-  or a date after one more whole week (its season first, then its dates in order), or else the stay,
-  which leaves no odd days.
-- The total without the dates is the planner's best for the same voyage with none, and is never
-  less than the total with them.
-- Of the days that were found for a passage that can't be reached, the one that's given is the safe
-  one whose worst miss is the fewest days, the earliest on a tie, and that miss is right. A season
-  is blamed just if none of them is safe. Finding those days is only tested.
+- You can leave late by any number of days up to the slip, and still sail that passage and every
+  later one in its planned season, within all your stays and meeting all your dates. One day later
+  you can't, however you choose the later stays. This supposes that the earlier passages left as
+  planned. After a delay of whole weeks, the later stays can be whole weeks too.
+- The limit that's named for a slip is the first that one more whole week would break. Passages are
+  taken in order, each with its season and then its dates. The stay comes last, and leaves no odd
+  days. Another limit may end the slip a few days sooner, so moving the named one may gain nothing.
+- The total without the dates is the best for the same voyage with none, and is never less than the
+  total with them.
+- For a passage that can't be reached, "misses its dates" gives the safe departure whose worst miss
+  is the fewest days, the earliest on a tie, and that number of days is right. "Always meets a
+  forbidden season" is said only if no departure is safe. Both are proved for the days on which you
+  were found to be ready to leave. Finding those days is only tested.
 - The last departure is the last day to leave before the passage would meet its next forbidden season.
 
 The proofs begin after the file has been read, and stop at the days and weeks that are handed to the
@@ -118,9 +119,10 @@ chart or the list. These are only tested:
 - **Reading the file.** Generated voyages read back as they were written, and a sample's words are
   spoiled one at a time, and its lines repeated and misplaced, to see that each mistake is reported.
   A loosely written season that runs on from a name has to be reported, or else avoided. A date
-  in a name is tried in a fixed set of spellings.
+  in a name is tried in a fixed set of spellings. A date or a season that goes unnoticed in a name
+  isn't planned for, so give each its own line.
 - **The command:** that it charts or lists the planner's answer for the file that it's given, its exit
-  codes, that it doesn't save over the voyage, and that it doesn't crash.
+  codes, that it doesn't crash, and that `-o` doesn't save over the voyage, unless that was piped in.
 
 No test renders the chart. The room for a passage's name is compared with widths that were measured
 in one font, for Latin, Greek and Cyrillic place names. So is the room for a date's name in the
