@@ -330,3 +330,23 @@ test "a later season gives an earlier passage its odd days" with scenarios {
     .replace("9 days", "12 days")
   expect_list_of(input, CommandResult { stdout })
 }
+
+const a_to_b = """
+  start 2027-05-03
+  passage A to B
+    stay 0 to 30 weeks
+    sail 14 days
+    scores 1 1 2 4 7 9 9 8 6 3 1 1
+
+  """
+
+test "a limit that runs on from a name is a mistake" with scenarios {
+  line = each(
+    "avoid Nov to Dec: gales, Jun 1 to 30: fog",
+    "leave from 2027-05-03: crew joins, leave by 20.05.27",
+    "leave from 2027-05-03: crew joins, Jun to Aug: hurricanes",
+  )
+  rule = "can have one number in its name, of up to four digits, and no colon"
+  advice = "use another line for a limit, or a # for a remark"
+  expect_list_of(a_to_b + line, refusal(2, "line 6: `{line.cut(' ').0}` {rule}, so {advice}"))
+}
