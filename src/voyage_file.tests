@@ -284,6 +284,51 @@ test "a date's name may have numbers, months and times that aren't dates" {
   expect read(sample.replace("family flies in", name)).passages[0].promises[0].name == name
 }
 
+// Draws a name from numbers, marks and words that aren't months, and says if a season or a date may
+// have it. Only 0 to 9 are digits.
+fn drawn_name(edit rng: random.Rng) -> (Text, Bool) {
+  marks = [" ", ", ", ".", "-", "/", " to ", " #x", "th ", "é", "\u{a0}", "٣", "½", ":", " : "]
+  var name = "", lengths = List<Int>()
+  for _ in 0..=rng.below(3) {
+    if rng.below(2) == 0 {
+      length = rng.between(1, 6)
+      for _ in 0..length { name.add_int(rng.below(10)) }
+      lengths.push(length)
+    } else {
+      name += "fog"
+    }
+
+    name += marks[rng.below(marks.size)]
+  }
+
+  name += ["x", "", "7"][rng.below(3)]
+  if name.ends_with("7") { lengths.push(1) }
+  (unicode.trim(name), lengths is [] | [1..=4] and not name.contains(":"))
+}
+
+test "a season's or a date's name can have just one short number, and no colon" (seed: u64) {
+  var rng = random.new(seed)
+  (name, is_allowed) = drawn_name(edit rng)
+  (old_name, line) = each(("gales", 9), ("family flies in", 11))
+  text = sample.replace(old_name, name).replace("arrive by", each("arrive by", "leave from"))
+  if is_allowed {
+    leg = read(text).passages[0]
+    expect name == if line == 9 { leg.forbidden[0].name } else { leg.promises[0].name }
+  } else {
+    expect read(text) fails Mistake { line: some(at), message }
+      and at == line
+      and message.contains(" # ")
+  }
+}
+
+test "a title, a passage's name and a comment can have any numbers and colons" (seed: u64) {
+  var rng = random.new(seed)
+  name = drawn_name(edit rng).0
+  expect read(sample.replace("Atlantic circuit", name)).title == name
+  expect read(sample.replace("Leg #1 to Madeira", name)).passages[0].name == name
+  expect read(sample.replace("gales", "gales # {name}").replace("was", name)) == read(sample)
+}
+
 test "a date's line isn't taken for part of another line's name" {
   (name, line) = each(("circuit", 2), ("Madeira", 5), ("gales", 9), ("flies in", 11))
   kind = each("leave from", "leave  by", "arrive from", "Arrive\u{a0}by:")
