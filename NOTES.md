@@ -21,7 +21,8 @@
    their minimums. One day more, and we can't.
 7. The chart shows the itinerary that was found, over the right months.
 8. The list and the chart always tell the same plan, and give the same slips to the day.
-9. A mistake in our file is reported, and never skipped or guessed at.
+9. A mistake in our file is reported, and never skipped or guessed at. A limit inside a name is only
+   known for a mistake by README.md's rule for names, or by the rules below.
 
 ## Other rules
 - Among itineraries with the same total, every departure is the earliest. A better total always
@@ -42,14 +43,12 @@
 - A season that ends on `Feb 28` leaves February 29 open. One that ends on `Feb` or `Feb 29` doesn't.
 - A season's name that mentions two months is refused as a second season, unless they differ and the
   season has all of the months from one to the other, as in `Nov to Mar: gales, worst Dec to Jan`.
-  So is one with `to`, a month and a colon, and a passage's or a date's name with `avoid` and then
-  two months.
-- A date's name can't hold another date. A title, or a passage's or a season's name, can, unless
-  it's in figures and comes straight after `leave` or `arrive` and then `from` or `by`. So
-  `gales, so leave by Oct 1` is still just a season's name.
-- In a date's name, `2027/12/20`, `20.12.2027`, `20/12/27`, `20 Dec` and `December 20th` count as
-  dates too, even if there's no such day. That also turns away `4 July party`. A month or a year
-  alone doesn't count.
+  So is a passage's or a date's name with `avoid` and then two months.
+- A title or a passage's name can hold a date, unless it's in figures and comes straight after
+  `leave` or `arrive` and then `from` or `by`. A season's name can hold one that has a single
+  number, so `gales, so leave by Oct 1` is just a name.
+- In a date's name, `20 Dec` and `December 20th` count as a second date, even if there's no such
+  day. That also turns away `4 July party`. A month or a year alone doesn't count.
 - The months run from the start to two months past the last thing that's planned, which includes a
   slip's odd days, and at least a year. Dates add no months. A date or a last departure outside them
   is given in words alone.

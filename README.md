@@ -39,13 +39,16 @@ the input, and with 3 if the output can't be written.
 - `avoid` is a forbidden season, with both of its ends. A month with no day counts whole, and the
   name is optional. A passage can have any number of them, each on its own line. No day from
   departure to arrival falls in one. A name that looks like a second season is refused, so put a
-  remark about other months after a `#`. A lone month in a season's name isn't avoided:
-  `avoid Jan to Feb: gales, Jul: fog` leaves July open.
+  remark about other months after a `#`.
 - `leave from`, `leave by`, `arrive from` and `arrive by` are dates that you've promised. `from`
   means on or after that day, and `by` on or before it. A passage can have any number of them, each
-  on its own line, and the name is optional. A second date in the name is refused, but one in other
-  words, such as `by Christmas`, isn't noticed. No date bends a season or a stay, so dates that
-  can't be met mean no itinerary.
+  on its own line, and the name is optional. A second date in the name is refused. No date bends a
+  season or a stay, so dates that can't be met mean no itinerary.
+- **A season's or a date's name may have one number, of up to four digits, and no colon.** A number
+  is a run of the digits 0 to 9, so `90-day visa` and `flight BA2157` are fine, and
+  `flight at 10:30` is refused. Use another line for another limit, and a `#` for a remark. A limit
+  that gets past this rule **isn't planned for**: `avoid Jan to Feb: gales, Jul fog` leaves July
+  open, and `leave from 2027-05-03: crew joins, leave by Christmas` sets no deadline.
 
 ## Reading the chart
 
@@ -119,8 +122,8 @@ chart or the list. These are only tested:
 - **Reading the file.** Generated voyages read back as they were written, and a sample's words are
   spoiled one at a time, and its lines repeated and misplaced, to see that each mistake is reported.
   A loosely written season that runs on from a name has to be reported, or else avoided. A date
-  in a name is tried in a fixed set of spellings. A date or a season that goes unnoticed in a name
-  isn't planned for, so give each its own line.
+  in a name is tried in a fixed set of spellings, and the rule for numbers and colons on generated
+  names.
 - **The command:** that it charts or lists the planner's answer for the file that it's given, its exit
   codes, that it doesn't crash, and that `-o` doesn't save over the voyage, unless that was piped in.
 

@@ -52,6 +52,13 @@ pub fn promise(event: Event, text: Str) -> Promise? {
   Promise { event, bound, day: date.day_number(), name: unicode.trim(name else "") }
 }
 
+// A season's or a date's name can have one number, of up to four digits, and no colon. That leaves
+// no room for most limits, however they're spelled.
+pub fn is_simple_name(name: Str) -> Bool {
+  numbers = unicode.split_where(name, c => not c.is_digit()).filter(digits => not digits.is_empty())
+  numbers.size <= 1 and numbers.all(digits => digits.size <= 4) and not name.has(':')
+}
+
 // Reports whether a season's name goes on to another season, as in "gales, Jun to Nov". Months that
 // it already avoids are just a remark, as in "Nov to Mar: gales, worst Dec to Jan".
 pub fn has_another_season(season: Season) -> Bool {

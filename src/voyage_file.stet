@@ -42,6 +42,13 @@ fn Line.refuse_date_line_in(self, name: Str) {
   }
 }
 
+fn Line.expect_simple_name(self, name: Str) {
+  if not fields.is_simple_name(name) {
+    rule = "can have one number in its name, of up to four digits, and no colon"
+    fail @mistake("{rule}, so use another line for a limit, or a # for a remark")
+  }
+}
+
 // Stores the value that was read from this line. A second line can't replace the first.
 fn Line.set_once<T>(self, edit slot: T?, take value: T?) {
   if slot is not none { fail @mistake("is given twice") }
@@ -102,21 +109,22 @@ fn read_lines(text: Str) -> List<Line> {
 
 fn read_season(line: Line) -> Season {
   season = fields.forbidden_season(line.value) else fail line.malformed()
-  line.refuse_date_line_in(season.name)
   if fields.has_another_season(season) {
     fail line.mistake("has two seasons, and each needs its own line (or put a # before a remark)")
   }
 
+  line.expect_simple_name(season.name)
   season
 }
 
 fn read_promise(line: Line, event: Event) -> Promise {
   promise = fields.promise(event, line.value) else fail line.malformed()
-  line.refuse_season_in(promise.name)
   if stray_dates.has_date(promise.name) {
     fail line.mistake("has two dates, and each needs its own line (or put a # before a remark)")
   }
 
+  line.expect_simple_name(promise.name)
+  line.refuse_season_in(promise.name)
   promise
 }
 
