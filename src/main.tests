@@ -350,3 +350,48 @@ test "a limit that runs on from a name is a mistake" with scenarios {
   advice = "use another line for a limit, or a # for a remark"
   expect_list_of(a_to_b + line, refusal(2, "line 6: `{line.cut(' ').0}` {rule}, so {advice}"))
 }
+
+test "a slip names the visa that ends it, and not the season that closes later" with scenarios {
+  stdout = """
+    1. A to B: stay 5 weeks, leave 2027-06-07, arrive 2027-06-21, slip 0 weeks 1 day (passage 1: leave by 2027-06-08)
+    Total score 126 (126 without the dates)
+
+    """
+  input = a_to_b + "leave by 2027-06-08: visa\navoid Jun 28 to Nov"
+  with_tool(() => {
+    expect run_command("--list", input: input) == CommandResult { stdout }
+    expect run_command("", input: input).stdout
+      .contains(">Can slip 1 day, to 8 Jun 2027 (leave by 8 Jun 2027)<")
+  })
+}
+
+test "a slip names the stay that ends it, and not the season that closes later" with scenarios {
+  stdout = """
+    1. A to B: stay 5 weeks, leave 2027-06-07, arrive 2027-06-21, slip 0 weeks (stay limit)
+    Total score 126
+
+    """
+  expect_list_of(a_to_b.replace("0 to 30", "5") + "avoid Jun 27 to Nov", CommandResult { stdout })
+}
+
+test "a slip names the flight that ends it, among limits with numbers in their names"
+    with scenarios {
+  more = """
+      avoid Jul 12 to Nov: force 8 gales  # worst Jul 20 to 30: ask locally
+      leave from 2027-05-10: Anna's 60th
+    passage Leg 2: B to C, 300 miles
+      stay 2 to 3 weeks
+      sail 3 days
+      scores 5 5 5 5 5 5 5 5 5 5 5 5
+      arrive by 2027-07-28: 90-day visa
+      leave by 2027-07-23: flight BA2157
+      arrive by 2027-07-26: haul-out
+    """
+  stdout = """
+    1. A to B: stay 5 weeks, leave 2027-06-07, arrive 2027-06-21, slip 2 weeks 4 days (passage 2: leave by 2027-07-23)
+    2. Leg 2: B to C, 300 miles: stay 2 weeks, leave 2027-07-05, arrive 2027-07-08, slip 1 week (stay limit)
+    Total score 141 (141 without the dates)
+
+    """
+  expect_list_of(a_to_b + more, CommandResult { stdout })
+}
