@@ -308,16 +308,16 @@ fn Model.first_broken(
   none
 }
 
-// Delays each departure a week at a time, until something gives, which gets the blame. Then it adds
-// a day at a time, until anything does.
+// Delays each departure a week at a time, and then a day at a time, for as long as nothing gives.
+// What one more day would break gets the blame.
 pub fn Model.slips(self, planned: [Int]) -> List<Slip> {
   deadlines = List.filled_by(planned.size, index => @last_departure(index, planned[index]))
   var slips = List<Slip>(), arrival: Int = @voyage.start.day_number()
   for index, passage in @voyage.passages {
     var latest = planned[index]
     while @first_broken(deadlines, index, arrival, latest + 7) is none { latest += 7 }
-    limit = @first_broken(deadlines, index, arrival, latest + 7) else panic("something gave")
     while @first_broken(deadlines, index, arrival, latest + 1) is none { latest += 1 }
+    limit = @first_broken(deadlines, index, arrival, latest + 1) else panic("something gave")
     slips.push(Slip { days: latest - planned[index], limit })
     arrival = planned[index] + passage.days
   }

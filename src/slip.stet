@@ -127,12 +127,12 @@ pub spec fn is_first_missed_date(passage: Passage, departure: Int, date: Int) ->
 // The shortest delay of whole weeks that's longer than the slip, in days.
 pub spec fn next_week(slip: Slip) -> Int { 7 * (slip.days / 7 + 1) }
 
-// Catching up from one more whole week, the first passage to miss its season or a date is the one
+// Catching up from one more day, the first passage to miss its season or a date is the one
 // that's blamed, and a date only if it keeps its season. The stay is only blamed if none misses
-// either, and the stay would be too long. It leaves no odd days.
+// either, and the stay would be too long.
 pub spec fn blames_rightly(voyage: Voyage, planned: [Int], index: Int, slip: Slip) -> Bool {
   if not 0 <= index < planned.size <= voyage.passages.size { return false }
-  late = catching_up(voyage, planned, index, next_week(slip))
+  late = catching_up(voyage, planned, index, slip.days + 1)
   first_missed = range_list(0, planned.size)
     .find_where(at => not keeps_plan(voyage.passages[at], planned[at], late[at]))
 

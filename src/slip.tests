@@ -152,3 +152,29 @@ test "a long voyage's slips, and what ends them, agree with trying every delay" 
   (drawn, planned) = long_voyage(edit rng, most_dates: each(0, 4))
   expect slips(drawn, planned) == Model(drawn).slips(planned)
 }
+
+// Strikes out every limit but this one. A stay's minimum isn't a limit on a slip, so those are
+// kept.
+fn with_only(trip: Voyage, limit: Limit) -> Voyage {
+  var passages = copy trip.passages
+  for index, edit leg in passages {
+    if limit != :longest_stay { leg.stay.max_weeks += 1 }
+    if limit != :season_of(index) { leg.forbidden.clear() }
+    leg.promises = match limit {
+      :date_of(blamed, date) if blamed == index => [leg.promises[date]]
+      else => []
+    }
+  }
+
+  Voyage { ..trip, passages }
+}
+
+test "the limit that's named would end the slip all by itself" (seed: u64) {
+  var rng = random.new(seed)
+  (drawn, planned) = long_voyage(edit rng, most_dates: each(0, 4))
+  for index, slip in slips(drawn, planned) {
+    alone = Model(with_only(drawn, slip.limit))
+    expect alone.can_finish(planned, index, slip.days)
+    expect not alone.can_finish(planned, index, slip.days + 1)
+  }
+}
