@@ -1,13 +1,7 @@
 # Notes
 
 ## Open questions about the spec
-- **What if another limit comes before the blamed one, in the same week?** The ticket counts the odd
-  days up to the limit that's blamed. But that's the first limit that one more *week* would break,
-  and a later passage's season, another date or the stay's maximum can come days sooner. Counting
-  past it would break rule 6, so the odd days stop there, and the blame stays as it was. With
-  `leave by 2027-01-28` and then `leave by 2027-01-23`, a departure on 2027-01-01 has
-  `slip 3 weeks 1 day (passage 1: leave by 2027-01-28)`, and not 6 days. Should the words name the
-  sooner limit instead?
+None.
 
 ## Rules that must always hold
 1. We're never at sea in a season that we refused, even one that wraps around the new year.
@@ -18,7 +12,7 @@
    that no itinerary can sail, meeting its dates and all earlier ones.
 6. If we leave late by no more than the slip shown, with its odd days, we can still finish in the
    same seasons, within our stays and meeting every date. Later stays may be cut by the day, down to
-   their minimums. One day more, and we can't.
+   their minimums. One day more, and we can't: that day always breaks the limit that's named.
 7. The chart shows the itinerary that was found, over the right months.
 8. The list and the chart always tell the same plan, and give the same slips to the day.
 9. A mistake in our file is reported, and never skipped or guessed at. A limit inside a name is only
@@ -28,11 +22,7 @@
 - Among itineraries with the same total, every departure is the earliest. A better total always
   wins, however small the gain and however long the wait that the stays allow.
 - The day of arrival earns no score.
-- Each slip supposes that the earlier passages left as planned, and ignores the score. It's blamed
-  on the first passage that one more whole week would make miss its season or a `by` date (its
-  season first, then its dates in the file's order), or else on the stay.
-- A slip's odd days, 0 to 6, are those left after its whole weeks before the limit that's blamed, or
-  before any other that comes sooner. A stay that those weeks take to its maximum leaves none.
+- Each slip supposes that the earlier passages left as planned, and ignores the score.
 - On the chart, a slip of less than a week has red words, and gives its days with no `0 weeks`.
 - With no itinerary, the chart threads the best one as far as it goes, with no slips. It marks each
   day on which any itinerary would be ready for the passage that can't be reached. If those skip

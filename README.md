@@ -59,8 +59,9 @@ last day that you may leave, in red if it's less than a week:
 
     Can slip 2 weeks 5 days, to 26 Nov 2029 (season closes)
 
-The limit in brackets is the first that one more whole week would break. The odd days run up to it,
-unless another season, date or the stay's maximum comes sooner, and then they stop there.
+The limit in brackets is the one that one more day would break. If that day would break several,
+it's the first of them: the passages in turn, each with its season and then its dates as in the
+file, and the stay last.
 
 The dotted line is the **last departure** that beats this passage's own forbidden season, whatever
 that does to your stays, your dates and the later passages.
@@ -99,9 +100,8 @@ Proved, for any voyage as it was read, whenever the planner returns an answer:
   later one in its planned season, within all your stays and meeting all your dates. One day later
   you can't, however you choose the later stays. This supposes that the earlier passages left as
   planned. After a delay of whole weeks, the later stays can be whole weeks too.
-- The limit that's named for a slip is the first that one more whole week would break. Passages are
-  taken in order, each with its season and then its dates. The stay comes last, and leaves no odd
-  days. Another limit may end the slip a few days sooner, so moving the named one may gain nothing.
+- The limit that's named for a slip is broken by one more day, even with the later stays cut as
+  short as they may be. It's the first such limit, in the order given above.
 - The total without the dates is the best for the same voyage with none, and is never less than the
   total with them.
 - For a passage that can't be reached, "misses its dates" gives the safe departure whose worst miss

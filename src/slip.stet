@@ -13,8 +13,8 @@ import ./voyage {
 pub type Limit = longest_stay | season_of(Int) | date_of(passage: Int, date: Int)
 
 // `days` is the longest delay. Earlier passages leave as planned, and later stays may shrink by the
-// day to their minimums to make up the time. `limit` is the first thing that one more whole week
-// would break, though another may end the odd days sooner.
+// day to their minimums to make up the time. `limit` is the first thing that one more day would
+// break.
 pub data Slip { days: Int, limit: Limit }
 
 pub fn Slip.weeks(self) -> Int { @days / 7 }
@@ -124,9 +124,6 @@ pub spec fn is_first_missed_date(passage: Passage, departure: Int, date: Int) ->
     and every earlier in 0..date { is_kept(passage.promises[earlier], departure, arrival) }
 }
 
-// The shortest delay of whole weeks that's longer than the slip, in days.
-pub spec fn next_week(slip: Slip) -> Int { 7 * (slip.days / 7 + 1) }
-
 // Catching up from one more day, the first passage to miss its season or a date is the one
 // that's blamed, and a date only if it keeps its season. The stay is only blamed if none misses
 // either, and the stay would be too long.
@@ -168,12 +165,11 @@ pub fn last_departure(passage: Passage, departure: Int) -> Int? {
   none
 }
 
-// The slip that both allow. If they end in the same week, it's blamed on `nearer`, which is none if
+// The slip that both allow. If they end on the same day, it's blamed on `nearer`, which is none if
 // there's no limit.
 fn tighter(nearer: Slip?, further: Slip) -> Slip {
   first = nearer else return further
-  limit = if further.weeks() < first.weeks() { further.limit } else { first.limit }
-  Slip { days: min(first.days, further.days), limit }
+  if further.days < first.days { further } else { first }
 }
 
 // Returns the slip that the passage's own season and dates allow, or none if they allow any.

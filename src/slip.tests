@@ -39,8 +39,8 @@ test "a slip blames the passage whose season closes, however far on that is" {
     == [4, 3, 3, 1].map(weeks => Slip { days: 7 * weeks + 2, limit: :season_of(3) })
 }
 
-test "when two limits fall in the same week, a season is blamed, and the nearer one" {
-  first = passage(0, 3, days: 7, forbidden: [between("02-05", "06-30")])
+test "when two limits fall on the same day, a season is blamed, and the nearer one" {
+  first = passage(0, 3, days: 7, forbidden: [between("01-30", "06-30")])
   second = passage(0, 3, days: 7, forbidden: [between("02-06", "06-30")])
   departures = [day("2027-01-01"), day("2027-01-08")]
   expect slips(voyage_from("2027-01-01", [first, second]), departures)
@@ -56,9 +56,9 @@ test "a `by` date ends a slip, here or further on, and a `from` date doesn't" {
     == [2, 1].map(weeks => Slip { days: 7 * weeks + 6, limit: :date_of(1, 1) })
 }
 
-test "in the same week, a season is blamed before the dates, and those in the file's order" {
-  dates = [promised(:leave, :latest, "2027-01-28"), promised(:leave, :latest, "2027-01-22")]
-  closing = [between("02-05", "06-30")]
+test "on the same day, a season is blamed before the dates, and those in the file's order" {
+  dates = [promised(:arrive, :latest, "2027-01-29"), promised(:leave, :latest, "2027-01-22")]
+  closing = [between("01-30", "06-30")]
   departures = [day("2027-01-01"), day("2027-01-08")]
   slip_of = [
     [passage(0, 3, 7, forbidden: closing, promises: dates), passage(0, 9, 7)],
@@ -68,8 +68,8 @@ test "in the same week, a season is blamed before the dates, and those in the fi
     == [Slip { days: 3 * 7, limit: :season_of(0) }, Slip { days: 3 * 7, limit: :date_of(0, 0) }]
 }
 
-// In each of these, the blamed limit would allow three weeks and six days.
-test "the odd days stop at a limit that comes sooner than the blamed one" {
+// In each of these, the first limit in order would allow three weeks and six days.
+test "of the limits that fall in one week, the soonest is blamed" {
   closing = [between("02-05", "06-30")]
   late = promised(:leave, :latest, "2027-01-28")
   soon = promised(:leave, :latest, "2027-01-23")
@@ -87,10 +87,10 @@ test "the odd days stop at a limit that comes sooner than the blamed one" {
   ].map(passages => slips(voyage_from("2027-01-01", passages), departures)[0])
   expect slip_of == [
     Slip { days: 3 * 7 + 6, limit: :season_of(0) },
-    Slip { days: 3 * 7, limit: :season_of(0) },
-    Slip { days: 3 * 7 + 1, limit: :season_of(0) },
-    Slip { days: 3 * 7 + 2, limit: :season_of(0) },
+    Slip { days: 3 * 7, limit: :longest_stay },
     Slip { days: 3 * 7 + 1, limit: :date_of(0, 0) },
+    Slip { days: 3 * 7 + 2, limit: :season_of(1) },
+    Slip { days: 3 * 7 + 1, limit: :date_of(0, 1) },
   ]
 }
 
@@ -98,7 +98,7 @@ test "a later stay's maximum doesn't take away an earlier passage's odd days" {
   fixed = passage(2, 2, days: 7, promises: [promised(:leave, :latest, "2027-01-27")])
   both = voyage_from("2027-01-01", [passage(0, 9, days: 7), fixed])
   expect slips(both, [day("2027-01-01"), day("2027-01-22")])
-    == [5, 0].map(days => Slip { days, limit: :date_of(1, 0) })
+    == [Slip { days: 5, limit: :date_of(1, 0) }, Slip { days: 0, limit: :longest_stay }]
 }
 
 test "the last departure ignores dates" {

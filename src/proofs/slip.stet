@@ -42,10 +42,7 @@ spec fn is_own_slip(passage: Passage, index: Int, planned: Int, count: Int, own:
     and every date in 0..count {
       is_kept(passage.promises[date], latest, latest + passage.days)
     }
-    and not (is_open(passage, planned, latest + 1 + passage.days) and every date in 0..count {
-      is_kept(passage.promises[date], latest + 1, latest + 1 + passage.days)
-    })
-    and is_first_miss(passage, index, planned, planned + next_week(slip), slip.limit)
+    and is_first_miss(passage, index, planned, latest + 1, slip.limit)
 }
 
 // With this lag, the passage still sails in its planned season, and by its dates.
@@ -76,8 +73,7 @@ spec fn is_allowance(
   if allowance is some(slip) {
     slip.days >= 0
       and every at in first..planned.size { bears(voyage, planned, at, lag + slip.days) }
-      and any at in first..planned.size { not bears(voyage, planned, at, lag + slip.days + 1) }
-      and breaks_at(voyage, planned, first, lag + next_week(slip), slip.limit)
+      and breaks_at(voyage, planned, first, lag + slip.days + 1, slip.limit)
   } else {
     every at in first..min(planned.size, voyage.passages.size) {
       at < 0
@@ -94,18 +90,15 @@ spec fn is_safe_slip(voyage: Voyage, planned: [Int], index: Int, slip: Slip) -> 
     and every at in index..planned.size { bears(voyage, planned, at, lag) }
 }
 
-// One more day breaks something, and one more whole week breaks the limit that's blamed.
+// One more day breaks the limit that's blamed.
 spec fn is_tight_slip(voyage: Voyage, planned: [Int], index: Int, slip: Slip) -> Bool {
   if not 0 <= index < min(planned.size, voyage.passages.size) { return false }
-  lag = 7 * spare_weeks(voyage, planned, index + 1)
+  lag = 7 * spare_weeks(voyage, planned, index + 1) + slip.days + 1
   stayed = planned[index] - arrival_before(voyage, planned, index)
-  fills_stay = stayed + slip.days == 7 * voyage.passages[index].stay.max_weeks
-  (day_more, week_more) = (lag + slip.days + 1, lag + next_week(slip))
   match slip.limit {
-    :season_of(_) | :date_of(_, _) => breaks_at(voyage, planned, index, week_more, slip.limit)
-      and (fills_stay or any at in index..planned.size { not bears(voyage, planned, at, day_more) })
-    :longest_stay => fills_stay
-      and every at in index..planned.size { bears(voyage, planned, at, week_more) }
+    :season_of(_) | :date_of(_, _) => breaks_at(voyage, planned, index, lag, slip.limit)
+    :longest_stay => stayed + slip.days == 7 * voyage.passages[index].stay.max_weeks
+      and every at in index..planned.size { bears(voyage, planned, at, lag) }
   }
 }
 
@@ -177,7 +170,7 @@ proof fn slip_is_exact(voyage: Voyage, planned: [Int], index: Int, allowance: Sl
   lag = 7 * spare_weeks(voyage, planned, index + 1)
   allowance_covers(voyage, planned, index, lag, allowance, slip.days)
   if slip.limit is :longest_stay {
-    allowance_covers(voyage, planned, index, lag, allowance, next_week(slip))
+    allowance_covers(voyage, planned, index, lag, allowance, slip.days + 1)
   }
 }
 
@@ -275,13 +268,13 @@ proof fn tight_slip_blames_rightly(voyage: Voyage, planned: [Int], index: Int, s
   }
 
   if is_legal(voyage, planned) and is_tight_slip(voyage, planned, index, slip) {
-    late = catching_up(voyage, planned, index, next_week(slip))
-    lag = 7 * spare_weeks(voyage, planned, index + 1) + next_week(slip)
+    late = catching_up(voyage, planned, index, slip.days + 1)
+    lag = 7 * spare_weeks(voyage, planned, index + 1) + slip.days + 1
     prove every at in 0..planned.size {
       keeps_plan(voyage.passages[at], planned[at], late[at])
         == (at < index or bears(voyage, planned, at, lag))
     } by {
-      bears_with_plan(voyage, planned, index, next_week(slip), at)
+      bears_with_plan(voyage, planned, index, slip.days + 1, at)
     }
 
     if slip.limit is :season_of(blamed) | :date_of(blamed, _) {
