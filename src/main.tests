@@ -395,3 +395,17 @@ test "a slip names the flight that ends it, among limits with numbers in their n
     """
   expect_list_of(a_to_b + more, CommandResult { stdout })
 }
+
+test "a variation that's piped in isn't saved over the voyage" with scenarios {
+  stdout = """
+    1. A to B: stay 5 weeks, leave 2027-06-07, arrive 2027-06-21, slip 25 weeks (stay limit)
+    Total score 126
+
+    """
+  with_tool(() => {
+    write_file("plan.txt", a_to_b)
+    expect run_command("--list -o plan.txt", input: a_to_b.replace("0 to 30", "0 to 3"))
+      == refusal(2, "the list would overwrite a voyage")
+    expect run_command("plan.txt --list") == CommandResult { stdout }
+  })
+}
