@@ -1,7 +1,9 @@
 // These tests run the real main on a simulated machine.
 import random
 import tasks
-import server/scenarios { CommandResult, read_file, run_command, start_command, write_file }
+import server/scenarios {
+  CommandResult, read_file, read_file_bytes, run_command, start_command, write_file,
+}
 import ./helpers { file_text }
 import ./model { long_voyage, random_voyage }
 
@@ -407,5 +409,42 @@ test "a variation that's piped in isn't saved over the voyage" with scenarios {
     expect run_command("--list -o plan.txt", input: a_to_b.replace("0 to 30", "0 to 3"))
       == refusal(2, "the list would overwrite a voyage")
     expect run_command("plan.txt --list") == CommandResult { stdout }
+  })
+}
+
+// Draws what may be in the output's place already, and says if it's a voyage with no mistakes.
+fn old_contents(edit rng: random.Rng) -> (List<u8>, Bool) {
+  drawn = random_voyage(edit rng, most_dates: 2)
+  best = planner.best_itinerary(drawn)
+  filler = rng.below([3, 9000][rng.below(2)])
+  lead: List<Text> = ["", "\u{feff}", "# {"é".repeat(filler)}\n", " \u{a0}\n".repeat(filler)]
+  text = lead[rng.below(4)] + file_text(drawn).replace("\n", ["\n", "\r\n"][rng.below(2)])
+  others: List<List<u8>> = [
+    concat([page.svg(drawn, best)]),
+    concat([listing.text(drawn, best)]),
+    concat([text, "sail soon\n"]),
+    concat([text, "# ", [u8(0xff)]]),
+    [],
+  ]
+  if rng.below(2) == 0 { (concat([text]), true) } else { (others[rng.below(others.size)], false) }
+}
+
+test "however the input arrives, the output replaces anything but a voyage" (seed: u64)
+    with scenarios {
+  var rng = random.new(seed)
+  (before, is_voyage) = old_contents(edit rng)
+  (flag, noun) = each(("", "chart"), ("--list", "list"))
+  (file, input) = each(("plan", ""), ("", plan), ("", plan.replace("Nov 15 to Feb", "Nov to Sep")))
+  with_tool(() => {
+    write_file("old", before)
+    printed = run_command("{file} {flag}", input: input)
+    saved = run_command("{file} {flag} -o old", input: input)
+    if is_voyage {
+      expect saved == refusal(2, "the {noun} would overwrite a voyage")
+      expect read_file_bytes("old") == before
+    } else {
+      expect saved == CommandResult { ..printed, stdout: "" }
+      expect read_file("old") == printed.stdout
+    }
   })
 }

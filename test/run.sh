@@ -55,6 +55,29 @@ for voyage in plan soft hard; do
   done
 done
 
+# Nor can it be when a pipe hides where it came from, or when another voyage is read.
+for command in 'cat plan | "$0"' 'sed "s/to 20/to 3/" plan | "$0" /dev/stdin' '"$0" original'; do
+  for chart in plan ./plan soft hard; do
+    expect_exit 2 sh -c "$command -o $chart" "$PROGRAM"
+    expect_text err 'would overwrite a voyage'
+    cmp original "$chart"
+  done
+done
+
+# What isn't an ordinary file is written, and never read.
+expect_exit 0 "$PROGRAM" plan -o /dev/null
+mkfifo pipe
+timeout 20 cat pipe > piped &
+expect_exit 0 timeout 20 "$PROGRAM" plan -o pipe
+wait
+cmp printed piped
+
+# A standard stream may be an ordinary file that has something in it already.
+echo 'earlier' > log
+cat plan | "$PROGRAM" -o /dev/stdout >> log
+cat plan | "$PROGRAM" -o /dev/stderr 2>> log
+{ echo 'earlier'; cat printed printed; } | cmp - log
+
 { cat plan; echo 'arrive by 2027-01-20: family flies in'; } > dated
 expect_exit 0 "$PROGRAM" dated --list -o list
 expect_text list 'slip 2 weeks (passage 1: arrive by 2027-01-20)'
