@@ -17,6 +17,7 @@ None.
 8. The list and the chart always tell the same plan, and give the same slips to the day.
 9. A mistake in our file is reported, and never skipped or guessed at. A limit inside a name is only
    known for a mistake by README.md's rule for names, or by the rules below.
+10. `-o` never replaces a voyage that has no mistakes, or the file that the input came from.
 
 ## Other rules
 - Among itineraries with the same total, every departure is the earliest. A better total always
@@ -46,6 +47,5 @@ None.
 - A comment is a line that begins with `#`, or what follows a `#` that stands alone.
 - A line ends with LF or CR LF. Any other line break inside one, such as a lone CR, is a mistake.
 - `title` is optional. A voyage whose longest stays would take it past the year 9999 is refused.
-- The chart or the list is never saved over the voyage's file, whether that's named or is given by
-  `< FILE`. The file behind a pipe can't be known, so `cat plan | sailing-seasons -o plan` does
-  replace it.
+- If the file that `-o` names has something in it and can't be read, it may be a voyage. So it's
+  left alone, and the command exits with 3.

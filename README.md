@@ -14,6 +14,10 @@ standard input, and with no `-o` it prints the chart or the list. It exits with 
 itinerary, and then names the first passage that can't be reached. It exits with 2 for a mistake in
 the input, and with 3 if the output can't be written.
 
+However the input arrives, `-o` refuses to replace an ordinary file that reads as a voyage with no
+mistakes, and exits with 2. **A voyage that has a mistake isn't protected,** and is replaced like an
+old chart or any other file. Nor can the command stop the shell's own `> FILE`.
+
 ## The voyage file
 
     title Across the Atlantic
@@ -125,7 +129,7 @@ chart or the list. These are only tested:
   in a name is tried in a fixed set of spellings, and the rule for numbers and colons on generated
   names.
 - **The command:** that it charts or lists the planner's answer for the file that it's given, its exit
-  codes, that it doesn't crash, and that `-o` doesn't save over the voyage, unless that was piped in.
+  codes, that it doesn't crash, and that `-o` doesn't save over a voyage, however the input arrives.
 
 No test renders the chart. The room for a passage's name is compared with widths that were measured
 in one font, for Latin, Greek and Cyrillic place names. So is the room for a date's name in the

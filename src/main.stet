@@ -34,14 +34,34 @@ fn read_input(file: cli.File?) -> Input {
   }
 }
 
+// Reports whether the file reads as a voyage with no mistakes. It fails if it can't tell.
+fn holds_voyage(path: Path, existing: io.Stat) -> Bool {
+  // Reading a pipe or a device could wait forever.
+  if existing.kind != :file or existing.size == 0 { return false }
+
+  // Any other kind of file may be too large to read whole.
+  file = io.open(path)
+  if file.read_exact(0, 4096) is some(head) and not voyage_file.can_begin_with(head) {
+    return false
+  }
+
+  bytes = file.read_all()
+  text = bytes.utf8() else return false
+  _ = voyage_file.read(text) catch voyage_file.Mistake(_) { return false }
+  true
+}
+
 // `noun` is what the messages call the output.
 fn save(out: cli.File?, noun: Str, output: Str, source: io.Stat?) {
   {
-    if source is some(voyage)
-        and out is some(named)
-        and io.stat(named.path()) is some(existing)
-        and existing.is_same_file(voyage) {
-      fail Failure.bad_input("the {noun} would overwrite the voyage")
+    if out is some(named) and io.stat(named.path()) is some(existing) {
+      if source is some(voyage) and existing.is_same_file(voyage) {
+        fail Failure.bad_input("the {noun} would overwrite the voyage")
+      }
+
+      if holds_voyage(named.path(), existing) {
+        fail Failure.bad_input("the {noun} would overwrite a voyage")
+      }
     }
 
     io.save_or_print(out?.path(), add => add(output))

@@ -1,8 +1,9 @@
 // These tests run the real main on a simulated machine.
+import file_details
 import random
 import tasks
 import server/scenarios {
-  CommandResult, read_file, read_file_bytes, run_command, start_command, write_file,
+  CommandResult, main_host, read_file, read_file_bytes, run_command, start_command, write_file,
 }
 import ./helpers { file_text }
 import ./model { long_voyage, random_voyage }
@@ -446,5 +447,18 @@ test "however the input arrives, the output replaces anything but a voyage" (see
       expect saved == CommandResult { ..printed, stdout: "" }
       expect read_file("old") == printed.stdout
     }
+  })
+}
+
+test "a file that can't be read may be a voyage, so it isn't replaced" with scenarios {
+  with_tool(() => {
+    write_file("old", plan)
+    main_host().edit_disk(disk => {
+      with Fs, Disk, FileInfo, FileControl = edit disk { file_details.chmod("old", 0o200) }
+    })
+
+    expect run_command("plan -o old")
+      == refusal(3, "couldn't write the chart: \"old\": access is denied")
+    expect read_file("old") == plan
   })
 }

@@ -107,6 +107,14 @@ fn read_lines(text: Str) -> List<Line> {
   lines
 }
 
+// Returns false only if no voyage's file begins with these bytes, which may end anywhere.
+pub fn can_begin_with(head: [u8]) -> Bool {
+  head.trim_partial_char().utf8_lossy().trim_prefix("\u{feff}").lines().all(line => {
+    (word, _) = unicode.split_prefix_where(unicode.trim(line), c => not c.is_space())
+    word.starts_with("#") or Keyword.all.any(keyword => keyword.name.starts_with(word))
+  })
+}
+
 fn read_season(line: Line) -> Season {
   season = fields.forbidden_season(line.value) else fail line.malformed()
   if fields.has_another_season(season) {

@@ -53,6 +53,18 @@ test "any kind of space reads as a plain one, even beside a #" {
   }
 }
 
+test "a voyage is never ruled out by its first bytes, wherever they end" {
+  space = each(" ", "\t", "\u{a0}", "\u{2009}", "\u{3000}")
+  line_end = each("\n", "\r\n", "\r\u{c}\n\u{85}")
+  text = each("", "\u{feff}") + sample.replace(" ", space).replace("\n", line_end + space)
+  expect read(text).passages.size == 1
+  for size in 0..=text.size { expect can_begin_with(text.bytes[..size]) }
+}
+
+test "other files are ruled out by their first bytes" {
+  expect not can_begin_with(each("<svg xmlns", "1. A to B", "\u{0}\u{0}", "# Log\n\nDay 1"))
+}
+
 test "a mistake is reported with its line" {
   expect mistake_with("avoid Aug", "aviod Aug")
     == "10: `aviod` isn't one of title, start, passage, stay, sail, scores, avoid, leave, arrive"

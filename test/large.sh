@@ -37,3 +37,8 @@ voyage 10 41500 20 > plan
 echo 'leave by 2027-01-01' >> plan
 "$PROGRAM" plan --list -o list 2> err || [ $? -eq 1 ]
 grep -q '^No itinerary: passage 10 misses its dates' list
+
+# A huge file that is no voyage is replaced without being read whole. This one takes no disk space.
+truncate -s 2G chart.svg
+voyage 1 20 | timeout 5 "$PROGRAM" -o chart.svg
+expect_departures 1
