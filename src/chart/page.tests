@@ -36,6 +36,13 @@ test "the words give the dates, stays and scores" {
   )
 }
 
+test "the itinerary doesn't hide the score of the month that it crosses" {
+  june = passage(0, 0, days: 16, scores: [1, 1, 2, 4, 7, 10, 9, 8, 6, 3, 1, 1])
+  elements = Chart(chart_of(voyage_from("2027-06-01", [june]))).elements
+  expect elements.find_where(element => element.attribute("class") == "route") is some(line)
+    and elements[line..].any(text => text.attribute("class") == "score" and text.text == "10")
+}
+
 test "a slip is drawn to its latest departure, and says what stops it" {
   closing = passage(1, 9, days: 7, forbidden: [between("03-01", "06-30")])
   trip = voyage_from("2027-01-01", [passage(0, 40, days: 7), closing, passage(2, 2, days: 7)])
