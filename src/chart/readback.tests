@@ -331,6 +331,31 @@ test "no mark is painted over, or lies off the page" (seed: u64) {
   )
 }
 
+// The veil over a passage that we never come to is meant to fade its scores, with all the rest.
+test "nothing is painted over a score, and only a veil fades one" (seed: u64) {
+  chart = charted(seed, most_dates: each(0, 4)).chart
+  first = chart.elements.find_where(element => element.attribute("class") == "score")
+    else panic("there are no scores")
+  var later = List<Span>()
+  for element in reverse chart.elements[first..] {
+    extent = element.extent() else continue
+    match element.attribute("class") {
+      "score" => expect later.all(mark => mark.to < extent.from or extent.to < mark.from)
+      "veil" => {}
+      else => later.push(extent)
+    }
+  }
+}
+
+// A dark number can't be read on a dark line, even if it's on top.
+test "each score has a solid edge of paper, which parts it from any line beneath" {
+  chart = charted(0, most_dates: each(0, 4)).chart
+  expect chart.style("score", "stroke") == chart.style("paper", "fill")
+  expect chart.style("score", "stroke-width") == "3px"
+  expect chart.style("score", "paint-order") == "stroke"
+  expect chart.style("score", each("opacity", "stroke-opacity")) is none
+}
+
 test "the lines beside the rows don't overlap, however many dates there are" (seed: u64) {
   chart = charted(seed, most_dates: 9).chart
   var above = 0.0

@@ -161,6 +161,37 @@ pub fn Element.corners(self) -> List<(F64, F64)> {
   corners
 }
 
+// Returns the top and bottom of any mark, or none for an element that paints nothing itself.
+pub fn Element.extent(self) -> Span? {
+  match @tag {
+    "g" | "title" => none
+    "rect" => @span("y", "height")
+    "text" => Span { from: @number("y") - 10.0, to: @number("y") + 2.0 }
+    "circle" => Span { from: @number("cy") - @number("r"), to: @number("cy") + @number("r") }
+    "path" | "line" => {
+      heights = @corners().map(((_, y)) => y).sorted_by(y => y)
+      Span { from: heights[0], to: heights[heights.size - 1] }
+    }
+    else => panic("it's an unknown kind of mark")
+  }
+}
+
+// Returns the value that the style sheets give a property of this class.
+pub fn Chart.style(self, class: Str, property: Str) -> Text? {
+  var found: Text? = none
+  for sheet in @elements.filter(element => element.tag == "style") {
+    for rule in sheet.text.split('}') {
+      (selectors, some(body)) = rule.cut('{') else continue
+      if not selectors.split(',').any(selector => selector.trim() == ".{class}") { continue }
+      for setting in body.split(';') {
+        if setting.trim().strip_prefix("{property}: ") is some(value) { found = copy value }
+      }
+    }
+  }
+
+  found
+}
+
 // A date's mark is a bar, and then an arrow from the middle of that. `across` and `down` are its
 // extent.
 pub data Arrow { spot: Spot, points_later: Bool, tooltip: Text, across: Span, down: Span }
