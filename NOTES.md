@@ -43,7 +43,8 @@ None.
 - The months run from the start to two months past the last thing that's planned, which includes a
   slip's odd days, and at least a year. Dates add no months. A date or a last departure outside them
   is given in words alone.
-- Nothing on the chart overlaps or is cut off, however many dates a passage has.
+- Nothing on the chart overlaps or is cut off, however many dates a passage has. A line that crosses
+  a month's score passes behind it, so that every score can be read.
 - A comment is a line that begins with `#`, or what follows a `#` that stands alone.
 - A line ends with LF or CR LF. Any other line break inside one, such as a lone CR, is a mistake.
 - `title` is optional. A voyage whose longest stays would take it past the year 9999 is refused.

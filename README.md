@@ -119,7 +119,8 @@ chart or the list. These are only tested:
 - **The chart and its words.** Tests chart generated voyages of up to twelve passages, and read each
   SVG back by its own month and year headings. The shades, scores, hatching, itinerary, amber areas,
   dotted lines, dates' marks, and the words about the voyage are compared with a separate, slow
-  model. Two charts without dates are compared with what they were before there were any.
+  model. Two charts without dates are pinned by their checksums. Each score has to be painted after
+  every line that crosses its row, with a pale edge of its own.
 - **The list.** For generated voyages, it has to match a list that's copied off the chart, and each
   slip has to be as many days as its amber area is wide.
 - **The days on which a passage that can't be reached was ready,** against that model.

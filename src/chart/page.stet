@@ -66,24 +66,21 @@ pub fn svg(voyage: Voyage, itinerary: Itinerary) -> Text {
     }
   }
 
-  for row, passage in voyage.passages { parts.push(seasons.score_numbers(layout, passage, row)) }
   reached = departures.size
   if voyage.passages.get(reached) is some(blocked) {
     parts.push(thread.dead_end(layout, blocked, itinerary.refused, reached))
     if itinerary.nearest is some(miss) {
       parts.push(thread.nearest(layout, blocked, miss.departure, reached))
     }
-
-    for row in reached + 1..rows.size {
-      parts.push(date_marks.draw(layout, voyage.passages[row], row))
-      parts.push(thread.veil(layout, row))
-    }
   }
 
-  // A date that's only just met is on the route, so the marks that don't fade go over that.
+  // Any line may cross a score, and a date that's only just met is on the route, so those go on
+  // top.
   parts.push(thread.route(layout, voyage, departures))
-  for row, passage in voyage.passages.first_items(reached + 1) {
+  for row, passage in voyage.passages {
+    parts.push(seasons.score_numbers(layout, passage, row))
     parts.push(date_marks.draw(layout, passage, row))
+    if row > reached { parts.push(thread.veil(layout, row)) }
   }
 
   heading_width = max(text_width(voyage.title, 30), text_width(summary.text, 15))

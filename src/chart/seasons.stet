@@ -99,7 +99,7 @@ pub fn band(layout: Layout, passage: Passage, row: Int) -> Html {
   "<g>{cells}{hatched}</g>\n"
 }
 
-// These are apart from the band, so that they can go on top of a slip's shading.
+// These are apart from the band, so that they can go on top of all that crosses it.
 pub fn score_numbers(layout: Layout, passage: Passage, row: Int) -> Html {
   y = layout.band_top(row) + band_height - 5
   var numbers = List<Html>()

@@ -1,12 +1,12 @@
 <style>
   text { font: 12px Helvetica, Arial, sans-serif; fill: #4a5866 }
   .paper { fill: #fffefb }
-  .halo { paint-order: stroke; stroke: #fffefb; stroke-width: 3px; stroke-linejoin: round }
+  .halo, .score { paint-order: stroke; stroke: #fffefb; stroke-width: 3px; stroke-linejoin: round }
   .title { font: bold 26px Georgia, serif; fill: #12283f }
   .name { font-size: 14px; font-weight: bold; fill: #12283f }
   .year { font-weight: bold; fill: #12283f }
   .month, .score { font-size: 10px; text-anchor: middle }
-  .score { fill: #12283f; opacity: 0.75 }
+  .score { fill: #12283f }
   .new-year { stroke: #b9c1c8 }
   .cell { stroke: #fffefb }
   .forbidden { fill: url(#hatch) }
