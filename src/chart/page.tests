@@ -2,7 +2,7 @@ import random
 import ../helpers { between, day, passage, promised, voyage_from }
 import ../planner
 import ../voyage { Passage, Score }
-import ./reader { Chart }
+import ./reader { Chart, Spot }
 
 fn chart_of(trip: Voyage) -> Text { svg(trip, planner.best_itinerary(trip)) }
 
@@ -107,6 +107,15 @@ test "the amber area and the months reach a slip's odd days, even if it has no w
   chart = chart_of(voyage_from("2027-01-30", [booked]))
   expect slip_ends(chart) == [day("2028-01-31")]
   expect Chart(chart).last_day() == day("2028-04-30")
+}
+
+test "a last departure is marked even if it arrives after the last month" {
+  crossing = passage(0, 0, days: 48, forbidden: [between("09-15", "10-31")])
+  chart = Chart(chart_of(voyage_from("2029-09-01", [passage(0, 0, days: 218), crossing])))
+  expect chart.words_beside(1)[3] == "Last departure this season: 28 Jul 2030"
+  expect chart.last_day() == day("2030-08-31")
+  expect chart.dots("last-departure") == [Spot { day: day("2030-07-28"), level: :top(1) }]
+  expect chart.all("last-chance").size == 1
 }
 
 test "the chart names the first passage that can't be reached, and shows what was tried" {
