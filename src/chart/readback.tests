@@ -1,7 +1,7 @@
 // Charts generated voyages, reads each chart back, and compares all that's on it with the model.
 import random
 import time
-import ../helpers { between }
+import ../helpers { between, voyage_from }
 import ../model { Model, long_voyage, random_voyage }
 import ../planner { Itinerary }
 import ../promise { Promise }
@@ -202,18 +202,47 @@ test "each amber area runs from the planned sailing to the latest one" (seed: u6
   expect drawn.chart.lines("slip") == bars
 }
 
-test "each dotted line ends on the season's last sailing, if that's on the page" (seed: u64) {
-  drawn = charted(seed, most_dates: each(0, 4))
-  var lines = List<List<Spot>>()
-  for row, day in drawn.itinerary.departures {
-    (leaves, arrives) = drawn.crossing(row, drawn.model.last_departure(row, day) else continue)
-    if arrives.day <= drawn.chart.last_day() {
-      lines.push([Spot { day, level: :top(row) }, leaves, arrives])
-    }
+// Checks that each last departure inside the months has its ring and its line, and no other does.
+fn Charted.expect_last_departures(self) {
+  var sailings = List<(Int, Int)>()
+  for row, day in @itinerary.departures {
+    last = @model.last_departure(row, day) else continue
+    if last <= @chart.last_day() { sailings.push((row, last)) }
   }
 
-  expect drawn.chart.lines("last-chance") == lines
-  expect drawn.chart.dots("last-departure") == lines.map(line => line[1])
+  lines = @chart.all("last-chance").map(line => line.corners())
+  expect @chart.dots("last-departure") == sailings.map(((row, last)) => @crossing(row, last).0)
+  expect lines.size == sailings.size
+  for at, (row, last) in sailings {
+    [start, turn, (x, y)] = lines[at] else panic("a dotted line has three points")
+    (leaves, arrives) = @crossing(row, last)
+    expect @chart.spot(start.0, start.1) == Spot { ..leaves, day: @itinerary.departures[row] }
+    expect @chart.spot(turn.0, turn.1) == leaves
+    if arrives.day <= @chart.last_day() {
+      expect @chart.spot(x, y) == arrives
+      continue
+    }
+
+    // It stops at midnight on the last day, as far across the band as it has sailed by then.
+    band = @chart.bands[row]
+    share = (F64(@chart.last_day() - last) + 0.5) / F64(arrives.day - last)
+    expect @chart.day_starting(x) == @chart.last_day() + 1
+    expect (y - band.from - share * (band.to - band.from)).abs() < 0.1
+  }
+}
+
+test "each last departure among the months has its ring and dotted line" (seed: u64) {
+  charted(seed, most_dates: each(0, 4)).expect_last_departures()
+}
+
+test "a last departure is marked up to the last day, however near the edge its season is" {
+  days = each(1, 2, 48)
+  closes = "{time.Date.from_day_number(helpers.day("2027-12-30") + each(0..days + 4))}"[5..]
+  trip = voyage_from("2027-01-01", [
+    helpers.passage(0, 0, days: 180),
+    helpers.passage(0, 0, days, forbidden: [between(closes, closes)]),
+  ])
+  Charted(trip, planner.best_itinerary(trip)).expect_last_departures()
 }
 
 test "each date among the months is marked on its day and row, and points the way it allows" (
