@@ -41,8 +41,8 @@ None.
 - In a date's name, `20 Dec` and `December 20th` count as a second date, even if there's no such
   day. That also turns away `4 July party`. A month or a year alone doesn't count.
 - The months run from the start to two months past the last thing that's planned, which includes a
-  slip's odd days, and at least a year. Dates add no months. A date or a last departure outside them
-  is given in words alone.
+  slip's odd days, and at least a year. Dates and last departures add no months, and one that's
+  outside them is given in words alone.
 - Nothing on the chart overlaps or is cut off, however many dates a passage has. A line that crosses
   a month's score passes behind it, so that every score can be read.
 - A comment is a line that begins with `#`, or what follows a `#` that stands alone.

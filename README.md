@@ -68,7 +68,8 @@ it's the first of them: the passages in turn, each with its season and then its 
 file, and the stay last.
 
 The dotted line is the **last departure** that beats this passage's own forbidden season, whatever
-that does to your stays, your dates and the later passages.
+that does to your stays, your dates and the later passages. It has a ring on its day, and stops at
+the edge of the months if it would arrive beyond them.
 
 Each date is listed beside its passage, and marked by a purple bar with an arrow toward the days
 that it allows. A date to leave is above its row, and a date to arrive is below it. If a passage

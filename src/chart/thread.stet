@@ -53,16 +53,23 @@ pub fn slip_area(layout: Layout, passage: Passage, departure: Int, slip: Slip, r
     """
 }
 
-// Draws the last passage that would beat the next forbidden season, if that's on the page.
+// Draws the last passage that would beat the next forbidden season, if it leaves within the months.
+// Its line stops at their edge.
 pub fn last_chance(layout: Layout, passage: Passage, departure: Int, row: Int) -> Html {
   last = last_departure(passage, departure) else return ""
-  if last + passage.days > layout.last_day() { return "" }
+  if last > layout.last_day() { return "" }
   top = layout.band_top(row)
-  leaves = px(layout.noon(last))
-  arrives = px(layout.noon(last + passage.days))
+  (leaves, arrives) = (layout.noon(last), layout.noon(last + passage.days))
+  end: Text = if arrives < layout.right() {
+    "{px(arrives)} {top + band_height}"
+  } else {
+    share = (layout.right() - leaves) / (arrives - leaves)
+    "{px(layout.right())} {px(F64(top) + share * F64(band_height))}"
+  }
+
   """
-    <path class='last-chance' d='M{px(layout.noon(departure))} {top} H{leaves} L{arrives} {top + band_height}'/>
-    <circle class='last-departure' cx='{leaves}' cy='{top}' r='3'/>
+    <path class='last-chance' d='M{px(layout.noon(departure))} {top} H{px(leaves)} L{end}'/>
+    <circle class='last-departure' cx='{px(leaves)}' cy='{top}' r='3'/>
 
     """
 }
