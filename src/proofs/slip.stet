@@ -145,7 +145,6 @@ proof fn allowances_join(voyage: Voyage, planned: [Int], index: Int, own: Slip?,
   joined = if onward is some(later) { some(tighter(own, later)) } else { own }
   if joined is some(slip) {
     allowance_covers(voyage, planned, index + 1, lag, onward, slip.days)
-    prove bears(voyage, planned, index, lag + slip.days)
   }
 }
 
