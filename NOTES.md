@@ -15,8 +15,8 @@ None.
    their minimums. One day more, and we can't: that day always breaks the limit that's named.
 7. The chart shows the itinerary that was found, over the right months.
 8. The list and the chart always tell the same plan, and give the same slips to the day.
-9. A mistake in our file is reported, and never skipped or guessed at. A limit inside a name is only
-   known for a mistake by README.md's rule for names, or by the rules below.
+9. A mistake in our file is reported, and never skipped or guessed at. A name that gets past the
+   rules for names, in README.md and below, is just a name, and no limit in it is planned for.
 10. `-o` never replaces a voyage that has no mistakes, or the file that the input came from.
 
 ## Other rules
@@ -45,6 +45,7 @@ None.
   outside them is given in words alone.
 - Nothing on the chart overlaps or is cut off, however many dates a passage has. A line that crosses
   a month's score passes behind it, so that every score can be read.
+- A last departure on the planned day, or within a few pixels of it, lies under the itinerary.
 - A comment is a line that begins with `#`, or what follows a `#` that stands alone.
 - A line ends with LF or CR LF. Any other line break inside one, such as a lone CR, is a mistake.
 - `title` is optional. A voyage whose longest stays would take it past the year 9999 is refused.

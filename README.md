@@ -46,8 +46,8 @@ old chart or any other file. Nor can the command stop the shell's own `> FILE`.
   remark about other months after a `#`.
 - `leave from`, `leave by`, `arrive from` and `arrive by` are dates that you've promised. `from`
   means on or after that day, and `by` on or before it. A passage can have any number of them, each
-  on its own line, and the name is optional. A second date in the name is refused. No date bends a
-  season or a stay, so dates that can't be met mean no itinerary.
+  on its own line, and the name is optional. A day and a month in the name are refused as a second
+  date. No date bends a season or a stay, so dates that can't be met mean no itinerary.
 - **A season's or a date's name may have one number, of up to four digits, and no colon.** A number
   is a run of the digits 0 to 9, so `90-day visa` and `flight BA2157` are fine, and
   `flight at 10:30` is refused. Use another line for another limit, and a `#` for a remark. A limit

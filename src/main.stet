@@ -39,7 +39,7 @@ fn holds_voyage(path: Path, existing: io.Stat) -> Bool {
   // Reading a pipe or a device could wait forever.
   if existing.kind != :file or existing.size == 0 { return false }
 
-  // Any other kind of file may be too large to read whole.
+  // A file that's no voyage may be too large to read whole, so look at its beginning first.
   file = io.open(path)
   if file.read_exact(0, 4096) is some(head) and not voyage_file.can_begin_with(head) {
     return false

@@ -124,9 +124,9 @@ pub spec fn is_first_missed_date(passage: Passage, departure: Int, date: Int) ->
     and every earlier in 0..date { is_kept(passage.promises[earlier], departure, arrival) }
 }
 
-// Catching up from one more day, the first passage to miss its season or a date is the one
-// that's blamed, and a date only if it keeps its season. The stay is only blamed if none misses
-// either, and the stay would be too long.
+// Catching up from one more day, the first passage to miss its season or a date is the one that's
+// blamed, and a date only if it keeps its season. The stay is only blamed if none misses either,
+// and the stay would be too long.
 pub spec fn blames_rightly(voyage: Voyage, planned: [Int], index: Int, slip: Slip) -> Bool {
   if not 0 <= index < planned.size <= voyage.passages.size { return false }
   late = catching_up(voyage, planned, index, slip.days + 1)

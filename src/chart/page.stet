@@ -74,8 +74,7 @@ pub fn svg(voyage: Voyage, itinerary: Itinerary) -> Text {
     }
   }
 
-  // Any line may cross a score, and a date that's only just met is on the route, so those go on
-  // top.
+  // Scores and dates go on top, since any line may cross a score, and a date may be on the route.
   parts.push(thread.route(layout, voyage, departures))
   for row, passage in voyage.passages {
     parts.push(seasons.score_numbers(layout, passage, row))
