@@ -344,14 +344,87 @@ const a_to_b = """
   """
 
 test "a limit that runs on from a name is a mistake" with scenarios {
-  line = each(
-    "avoid Nov to Dec: gales, Jun 1 to 30: fog",
-    "leave from 2027-05-03: crew joins, leave by 20.05.27",
-    "leave from 2027-05-03: crew joins, Jun to Aug: hurricanes",
-  )
+  own_line = "in its name, which needs its own line"
+  one_each = "and each needs its own line (or put a # before a remark)"
   rule = "can have one number in its name, of up to four digits, and no colon"
-  advice = "use another line for a limit, or a # for a remark"
-  expect_list_of(a_to_b + line, refusal(2, "line 6: `{line.cut(' ').0}` {rule}, so {advice}"))
+  simple = "{rule}, so use another line for a limit, or a # for a remark"
+  (name, last_line, message) = each<(Str, Str, Text)>(
+    (
+      "A to B arrive by 2027-06-01",
+      "",
+      "line 2: `passage` has a `leave` or `arrive` date {own_line}",
+    ),
+    ("A to B, avoid Jun to Nov", "", "line 2: `passage` has an `avoid` {own_line}"),
+    (
+      "A to B",
+      "avoid Nov to Dec: gales, Jun to Aug",
+      "line 6: `avoid` has two seasons, {one_each}",
+    ),
+    ("A to B", "avoid Nov to Dec: gales, Jun 1 to 30: fog", "line 6: `avoid` {simple}"),
+    ("A to B", "leave by 2027-07-01: 4 July party", "line 6: `leave` has two dates, {one_each}"),
+    ("A to B", "leave from 2027-05-03: crew joins, leave by 20.05.27", "line 6: `leave` {simple}"),
+    (
+      "A to B",
+      "leave from 2027-05-03: crew joins, Jun to Aug: hurricanes",
+      "line 6: `leave` {simple}",
+    ),
+  )
+  expect_list_of(a_to_b.replace("A to B", name) + last_line, refusal(2, message))
+}
+
+test "a season that ends on February 28 leaves the leap day open" with scenarios {
+  input = """
+    start 2028-02-01
+    passage A to B
+      stay 0 to 5 weeks
+      sail 1 day
+      scores 5 5 5 5 5 5 5 5 5 5 5 5
+      avoid Dec to Feb 28: gales, worst Dec to Jan
+    """
+  stdout = """
+    1. A to B: stay 4 weeks, leave 2028-02-29, arrive 2028-03-01, slip 1 week (stay limit)
+    Total score 5
+
+    """
+  expect_list_of(input, CommandResult { stdout })
+}
+
+test "a file with a byte-order mark, CR LF and a # in a name is listed" with scenarios {
+  input = """
+    title Spring  # draft
+    start 2027-01-04
+    passage Leg #2
+      stay 0 to 8 weeks
+      sail 10 days
+      scores 9 4 4 4 4 4 4 4 4 4 4 4
+      arrive from 2027-02-01: berth booked
+
+    """
+  stdout = """
+    1. Leg #2: stay 3 weeks, leave 2027-01-25, arrive 2027-02-04, slip 5 weeks (stay limit)
+    Total score 75 (90 without the dates)
+
+    """
+  expect_list_of("\u{feff}" + input.replace("\n", "\r\n"), CommandResult { stdout })
+}
+
+test "if the first passage can't be reached, the list says only that" with scenarios {
+  input = """
+    start 2027-06-01
+    passage A to B
+      stay 0 to 4 weeks
+      sail 5 days
+      scores 5 5 5 5 5 5 5 5 5 5 5 5
+      avoid Jun to Nov: hurricanes
+    passage B to C
+      stay 1 week
+      sail 1 day
+      scores 5 5 5 5 5 5 5 5 5 5 5 5
+    """
+  expect_list_of(input, CommandResult {
+    ..refusal(1, "no itinerary: passage 1, A to B, can't be reached"),
+    stdout: "No itinerary: passage 1 always meets a forbidden season\n",
+  })
 }
 
 test "a slip names the visa that ends it, and not the season that closes later" with scenarios {
@@ -410,6 +483,14 @@ test "a variation that's piped in isn't saved over the voyage" with scenarios {
     expect run_command("--list -o plan.txt", input: a_to_b.replace("0 to 30", "0 to 3"))
       == refusal(2, "the list would overwrite a voyage")
     expect run_command("plan.txt --list") == CommandResult { stdout }
+  })
+}
+
+test "a voyage that has a mistake is replaced like any other file" with scenarios {
+  with_tool(() => {
+    write_file("old.txt", a_to_b + "  sail soon\n")
+    expect run_command("--list -o old.txt", input: a_to_b) == CommandResult {}
+    expect read_file("old.txt") == run_command("--list", input: a_to_b).stdout
   })
 }
 

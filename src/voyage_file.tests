@@ -371,6 +371,15 @@ test "the message says which line has run on from a name" {
     .starts_with("11: `arrive` can have one number in its name")
 }
 
+test "a name that's refused for several reasons gets the message of the first" {
+  expect mistake_with("Madeira", "Madeira leave by 2027-12-20 avoid Jun to Nov")
+    .starts_with("5: `passage` has an `avoid`")
+  expect mistake_with("gales", "gales at 10:30, Jun to Nov")
+    .starts_with("9: `avoid` has two seasons")
+  expect mistake_with("flies in", "flies in at 10:30 on 20 Dec, avoid Jun to Nov")
+    .starts_with("11: `arrive` has two dates")
+}
+
 test "other names may still mention a date, or leaving and arriving" {
   name = each("Leave from Falmouth on 2027-05-03", "as of 2027-01-09", "gales, so leave by Nov 1")
   found = read(sample.replace("Atlantic circuit", name).replace("Leg #1 to Madeira", name))
