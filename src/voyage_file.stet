@@ -2,9 +2,9 @@
 import time
 import unicode
 import ./fields
+import ./names
 import ./promise { Event, Promise }
 import ./season { Season }
-import ./stray_dates
 import ./voyage { Passage, SailingDays, Score, Stay, Voyage, fits_calendar }
 
 // `line` is none for a mistake in the file as a whole.
@@ -30,23 +30,8 @@ fn Line.mistake(self, problem: Str) -> Mistake {
 
 fn Line.malformed(self) -> Mistake { @mistake("needs {@keyword.expected}") }
 
-fn Line.refuse_season_in(self, name: Str) {
-  if fields.has_avoid_line(name) {
-    fail @mistake("has an `avoid` in its name, which needs its own line")
-  }
-}
-
-fn Line.refuse_date_line_in(self, name: Str) {
-  if stray_dates.has_date_line(name) {
-    fail @mistake("has a `leave` or `arrive` date in its name, which needs its own line")
-  }
-}
-
-fn Line.expect_simple_name(self, name: Str) {
-  if not fields.is_simple_name(name) {
-    rule = "can have one number in its name, of up to four digits, and no colon"
-    fail @mistake("{rule}, so use another line for a limit, or a # for a remark")
-  }
+fn Line.fail_if(self, refusal: names.Refusal?) {
+  if refusal is some(reason) { fail @mistake(reason.message) }
 }
 
 // Stores the value that was read from this line. A second line can't replace the first.
@@ -117,28 +102,18 @@ pub fn can_begin_with(head: [u8]) -> Bool {
 
 fn read_season(line: Line) -> Season {
   season = fields.forbidden_season(line.value) else fail line.malformed()
-  if fields.has_another_season(season) {
-    fail line.mistake("has two seasons, and each needs its own line (or put a # before a remark)")
-  }
-
-  line.expect_simple_name(season.name)
+  line.fail_if(names.season_refusal(season))
   season
 }
 
 fn read_promise(line: Line, event: Event) -> Promise {
   promise = fields.promise(event, line.value) else fail line.malformed()
-  if stray_dates.has_date(promise.name) {
-    fail line.mistake("has two dates, and each needs its own line (or put a # before a remark)")
-  }
-
-  line.expect_simple_name(promise.name)
-  line.refuse_season_in(promise.name)
+  line.fail_if(names.promise_refusal(promise.name))
   promise
 }
 
 fn read_passage(heading: Line, details: [Line]) -> Passage {
-  heading.refuse_season_in(heading.value)
-  heading.refuse_date_line_in(heading.value)
+  heading.fail_if(names.passage_refusal(heading.value))
 
   var stay: Stay? = none, days: SailingDays? = none, scores: [Score; 12]? = none
   var forbidden = List<Season>(), promises = List<Promise>()
@@ -172,7 +147,7 @@ pub fn read(text: Str) -> Voyage {
   for line in sections[0] {
     match line.keyword {
       :title => {
-        line.refuse_date_line_in(line.value)
+        line.fail_if(names.title_refusal(line.value))
         line.set_once(edit title, copy line.value)
       }
       :start => line.set_once(edit start, time.Date.parse(line.value))
