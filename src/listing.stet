@@ -1,6 +1,7 @@
 // The plan as text, with a line for each passage.
 import time
-import ./planner { Itinerary }
+import ./plan { Plan }
+import ./planner { DeadEnd }
 import ./slip { Limit, Slip }
 import ./voyage { Voyage }
 
@@ -32,29 +33,29 @@ fn reason(voyage: Voyage, limit: Limit) -> Text {
   }
 }
 
-fn total(voyage: Voyage, itinerary: Itinerary) -> Text {
-  score = "Total score {itinerary.total}"
+fn total(voyage: Voyage, plan: Plan) -> Text {
+  score = "Total score {plan.total}"
   free = planner.total_without_dates(voyage) else return score
   "{score} ({free} without the dates)"
 }
 
-fn dead_end(itinerary: Itinerary) -> Text {
-  blocked = "No itinerary: passage {itinerary.departures.size + 1}"
-  miss = itinerary.nearest else return "{blocked} always meets a forbidden season"
-  "{blocked} misses its dates by {counted(miss.days, "day")} at best, leaving {date(miss.departure)}"
+fn dead_end(blocked: DeadEnd) -> Text {
+  lead = "No itinerary: passage {blocked.index + 1}"
+  miss = blocked.nearest else return "{lead} always meets a forbidden season"
+  "{lead} misses its dates by {counted(miss.days, "day")} at best, leaving {date(miss.departure)}"
 }
 
-pub fn text(voyage: Voyage, itinerary: Itinerary) -> Text {
-  departures = itinerary.departures
-  var lines = List.filled_by(departures.size, index => sailing(voyage, departures, index))
-  if departures.size == voyage.passages.size {
-    for index, room in slip.slips(voyage, departures) {
-      lines[index] += ", slip {length(room)} ({reason(voyage, room.limit)})"
-    }
+pub fn text(voyage: Voyage, plan: Plan) -> Text {
+  var lines = List.filled_by(plan.departures.size, index => sailing(voyage, plan.departures, index))
+  match plan.outcome {
+    :complete(slips) => {
+      for index, slip in slips {
+        lines[index] += ", slip {length(slip)} ({reason(voyage, slip.limit)})"
+      }
 
-    lines.push(total(voyage, itinerary))
-  } else {
-    lines.push(dead_end(itinerary))
+      lines.push(total(voyage, plan))
+    }
+    :dead_end(blocked) => lines.push(dead_end(blocked))
   }
 
   lines.join("\n") + "\n"

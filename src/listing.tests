@@ -4,7 +4,7 @@ import ./chart/reader { Chart, month_names }
 import ./helpers { between, passage, promised, voyage_from }
 import ./model { long_voyage, random_voyage }
 
-fn list_of(trip: Voyage) -> Text { text(trip, planner.best_itinerary(trip)) }
+fn list_of(trip: Voyage) -> Text { text(trip, Plan.best(trip)) }
 
 test "one week and one day are singular" {
   expect list_of(voyage_from("2027-01-01", [passage(1, 2, days: 1)]))
@@ -95,7 +95,7 @@ test "the list and the chart tell the same plan" (seed: u64) {
   var rng = random.new(seed)
   most_dates = each(0, 4)
   for drawn in [random_voyage(edit rng, most_dates), long_voyage(edit rng, most_dates).0] {
-    chart = Chart(page.svg(drawn, planner.best_itinerary(drawn)))
+    chart = Chart(page.svg(drawn, Plan.best(drawn)))
     expect list_of(drawn) == list_from_chart(chart).join("\n") + "\n"
   }
 }
@@ -109,7 +109,7 @@ fn listed_delay(line: Str) -> Int {
 test "each amber area is as many days wide as the list's slip" (seed: u64) {
   var rng = random.new(seed)
   drawn = long_voyage(edit rng, most_dates: each(0, 4)).0
-  chart = Chart(page.svg(drawn, planner.best_itinerary(drawn)))
+  chart = Chart(page.svg(drawn, Plan.best(drawn)))
   delays = list_of(drawn).lines()[..drawn.passages.size].map(line => listed_delay(line))
   expect chart.lines("slip-area").map(area => area[1].day - area[0].day)
     == delays.filter(days => days > 0)

@@ -7,7 +7,7 @@ import io
 import system
 import ./chart/page
 import ./listing
-import ./planner
+import ./plan { Plan }
 import ./voyage_file
 
 // Finds the best departures for a voyage, and charts them through its seasons as an SVG picture.
@@ -78,18 +78,16 @@ fn run(options: Options) {
     fail Failure.bad_input(place + mistake.message)
   }
 
-  itinerary = planner.best_itinerary(voyage)
+  plan = Plan.best(voyage)
   if options.list {
-    save(options.out, "list", listing.text(voyage, itinerary), input.source)
+    save(options.out, "list", listing.text(voyage, plan), input.source)
   } else {
-    save(options.out, "chart", page.svg(voyage, itinerary), input.source)
+    save(options.out, "chart", page.svg(voyage, plan), input.source)
   }
 
-  reached = itinerary.departures.size
-  if voyage.passages.get(reached) is some(blocked) {
-    fail Failure.no_itinerary(
-      "no itinerary: passage {reached + 1}, {blocked.name}, can't be reached"
-    )
+  if plan.outcome is :dead_end(blocked) {
+    name = voyage.passages[blocked.index].name
+    fail Failure.no_itinerary("no itinerary: passage {blocked.index + 1}, {name}, can't be reached")
   }
 }
 

@@ -8,7 +8,7 @@ import server/scenarios {
 import ./helpers { file_text }
 import ./model { long_voyage, random_voyage }
 
-const plan = """
+const sample = """
   title Out and back  # and home for supper
   start 2027-01-04
   passage Out
@@ -24,7 +24,7 @@ const plan = """
   """
 
 fn with_tool(scene: fn()) {
-  scenarios.run(main, autostart: false, files: [("plan", plan)], scene)
+  scenarios.run(main, autostart: false, files: [("plan", sample)], scene)
 }
 
 fn refusal(exit_code: u8, message: Str) -> CommandResult {
@@ -35,7 +35,7 @@ test "the chart is the same whether it's printed or saved" with scenarios {
   with_tool(() => {
     printed = run_command("plan")
     expect printed.exit_code == 0 and printed.stdout.contains("<title>Out and back</title>")
-    expect run_command("", input: plan) == printed
+    expect run_command("", input: sample) == printed
     expect run_command("plan -o chart.svg") == CommandResult {}
     expect read_file("chart.svg") == printed.stdout
   })
@@ -51,7 +51,7 @@ test "the command charts or lists the best itinerary of the voyage that it's giv
     random_voyage(edit rng, most_dates)
   }
 
-  best = planner.best_itinerary(drawn)
+  best = Plan.best(drawn)
   stuck_at = best.departures.size + 1
   ending = if stuck_at <= drawn.passages.size {
     refusal(1, "no itinerary: passage {stuck_at}, Leg {stuck_at}, can't be reached")
@@ -69,7 +69,7 @@ test "the command charts or lists the best itinerary of the voyage that it's giv
 
 test "with no itinerary, there's still a chart" with scenarios {
   with_tool(() => {
-    expect run_command("-o chart.svg", input: plan.replace("Nov 15 to Feb", "Nov to Sep"))
+    expect run_command("-o chart.svg", input: sample.replace("Nov 15 to Feb", "Nov to Sep"))
       == refusal(1, "no itinerary: passage 2, Back, can't be reached")
     expect read_file("chart.svg") is not none
   })
@@ -78,12 +78,12 @@ test "with no itinerary, there's still a chart" with scenarios {
 test "a mistake leaves the last chart and the voyage alone" with scenarios {
   with_tool(() => {
     write_file("chart.svg", "old")
-    expect run_command("-o chart.svg", input: plan.replace("5 days", "5"))
+    expect run_command("-o chart.svg", input: sample.replace("5 days", "5"))
       == refusal(2, "line 9: `sail` needs at least one whole day, such as 10 days")
     expect run_command("-o chart.svg", input: "") == refusal(2, "there's no `start` line")
     expect run_command("plan --oot chart.svg").exit_code == 2
     expect run_command("plan -o ./plan") == refusal(2, "the chart would overwrite the voyage")
-    expect read_file("chart.svg") == "old" and read_file("plan") == plan
+    expect read_file("chart.svg") == "old" and read_file("plan") == sample
   })
 }
 
@@ -99,12 +99,12 @@ test "a file that can't be read or written is reported" with scenarios {
 
 // Changes one byte of a valid input, or truncates the input there.
 test "damaged input doesn't hang or crash the program" (position: u16, new_byte: u8?) {
-  var input = copy plan.bytes
+  var input = copy sample.bytes
   index = Int(position) % input.size
   if new_byte is some(byte) { input[index] = byte } else { input.truncate(index) }
   _ = tasks.isolated(limits: tasks.Limits { cpu: :total(5s), memory: 1 << 28 }, () => {
     voyage = voyage_file.read(input.utf8_lossy()) catch _ { return 0 }
-    best = planner.best_itinerary(voyage)
+    best = Plan.best(voyage)
     page.svg(voyage, best).size + listing.text(voyage, best).size
   })
 }
@@ -124,7 +124,7 @@ test "the list is saved as the chart is" with scenarios {
     expect run_command("plan --list -o plan") == refusal(2, "the list would overwrite the voyage")
     expect run_command("plan --list -o x/y")
       == refusal(3, "couldn't write the list: \"x/y\": no such file or folder")
-    expect read_file("plan") == plan
+    expect read_file("plan") == sample
   })
 }
 
@@ -497,7 +497,7 @@ test "a voyage that has a mistake is replaced like any other file" with scenario
 // Draws what may be in the output's place already, and says if it's a voyage with no mistakes.
 fn old_contents(edit rng: random.Rng) -> (List<u8>, Bool) {
   drawn = random_voyage(edit rng, most_dates: 2)
-  best = planner.best_itinerary(drawn)
+  best = Plan.best(drawn)
   filler = rng.below([3, 9000][rng.below(2)])
   lead: List<Text> = ["", "\u{feff}", "# {"é".repeat(filler)}\n", " \u{a0}\n".repeat(filler)]
   text = lead[rng.below(4)] + file_text(drawn).replace("\n", ["\n", "\r\n"][rng.below(2)])
@@ -516,7 +516,8 @@ test "however the input arrives, the output replaces anything but a voyage" (see
   var rng = random.new(seed)
   (before, is_voyage) = old_contents(edit rng)
   (flag, noun) = each(("", "chart"), ("--list", "list"))
-  (file, input) = each(("plan", ""), ("", plan), ("", plan.replace("Nov 15 to Feb", "Nov to Sep")))
+  (file, input) =
+    each(("plan", ""), ("", sample), ("", sample.replace("Nov 15 to Feb", "Nov to Sep")))
   with_tool(() => {
     write_file("old", before)
     printed = run_command("{file} {flag}", input: input)
@@ -533,13 +534,13 @@ test "however the input arrives, the output replaces anything but a voyage" (see
 
 test "a file that can't be read may be a voyage, so it isn't replaced" with scenarios {
   with_tool(() => {
-    write_file("old", plan)
+    write_file("old", sample)
     main_host().edit_disk(disk => {
       with Fs, Disk, FileInfo, FileControl = edit disk { file_details.chmod("old", 0o200) }
     })
 
     expect run_command("plan -o old")
       == refusal(3, "couldn't write the chart: \"old\": access is denied")
-    expect read_file("old") == plan
+    expect read_file("old") == sample
   })
 }

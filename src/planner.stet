@@ -10,15 +10,13 @@ import ./voyage {
 }
 import ./windows
 
-// There's a departure day for each passage, up to the first one that can't be reached. `refused`
-// has every day on which the stays would let that one leave, and each meets a forbidden season or
-// misses a date. `nearest` is the best of them that only misses dates.
-pub data Itinerary {
-  departures: List<Int>,
-  total: Int,
-  refused: List<Int> = [],
-  nearest: NearMiss? = none,
-}
+// The first passage that can't be reached is the one at `index`. `refused` has every day on which
+// the stays would let it leave, and each meets a forbidden season or misses a date. `nearest` is
+// the best of them that only misses dates.
+pub data DeadEnd { index: Int, refused: List<Int>, nearest: NearMiss? }
+
+// There's a departure day for each passage, or for each one before the dead end if there is one.
+pub data Itinerary { departures: List<Int>, total: Int, dead_end: DeadEnd? = none }
 
 // The best total score so far, and the week of arrival in the port before that led to it.
 data Arrival { total: Size, previous_week: Int }
@@ -175,8 +173,11 @@ pub fn best_itinerary(voyage: Voyage) -> Itinerary {
     }
   }
 
-  claim if voyage.passages.get(result.departures.size) is some(blocked) {
-    is_nearest(blocked, result.refused, result.nearest)
+  // There's a dead end just if some passage has no departure, and it's at the first of those.
+  claim (result.dead_end is none) == (result.departures.size == voyage.passages.size)
+  claim if result.dead_end is some(blocked) {
+    blocked.index == result.departures.size
+      and is_nearest(voyage.passages[blocked.index], blocked.refused, blocked.nearest)
   }
 
   ports = reachable_ports(voyage)
@@ -203,9 +204,11 @@ pub fn best_itinerary(voyage: Voyage) -> Itinerary {
   }
 
   total = totals[week]
-  blocked = voyage.passages.get(departures.size) else return Itinerary { departures, total }
-  refused = furthest.ready_days(blocked)
-  Itinerary { departures, total, refused, nearest: near_miss.nearest(blocked, refused) }
+  index = departures.size
+  passage = voyage.passages.get(index) else return Itinerary { departures, total }
+  refused = furthest.ready_days(passage)
+  nearest = near_miss.nearest(passage, refused)
+  Itinerary { departures, total, dead_end: DeadEnd { index, refused, nearest } }
 }
 
 // Returns the best total if nothing had been promised, or none if nothing was.

@@ -88,7 +88,7 @@ test "the refused days are all those on which the blocked passage was ready" (se
   found = best_itinerary(drawn)
   blocked = found.departures.size
   if blocked == drawn.passages.size {
-    expect found.refused.is_empty()
+    expect found.dead_end is none
     return
   }
 
@@ -96,7 +96,7 @@ test "the refused days are all those on which the blocked passage was ready" (se
   fearless.passages[blocked].forbidden.clear()
   fearless.passages[blocked].promises.clear()
   ready = Model(fearless).itineraries(blocked + 1).map(departures => departures[blocked])
-  expect found.refused == Set.of(ready).keys().sorted()
+  expect found.dead_end?.refused == Set.of(ready).keys().sorted()
 }
 
 test "a long voyage's refused days are all those on which it was ready" (seed: u64) {
@@ -106,7 +106,7 @@ test "a long voyage's refused days are all those on which it was ready" (seed: u
   drawn.passages[blocked].forbidden.push(between("01-01", "12-31"))
   found = best_itinerary(drawn)
   expect found.departures.size == blocked
-  expect found.refused == Model(drawn).ready_days(blocked)
+  expect found.dead_end?.refused == Model(drawn).ready_days(blocked)
 }
 
 test "a blocked passage's nearest miss is the model's, and is a miss" (seed: u64) {
@@ -114,9 +114,9 @@ test "a blocked passage's nearest miss is the model's, and is a miss" (seed: u64
   drawn = random_voyage(edit rng, most_dates: each(0, 4))
   found = best_itinerary(drawn)
   blocked = found.departures.size
-  expect found.nearest
+  expect found.dead_end?.nearest
     == if blocked < drawn.passages.size { Model(drawn).nearest(blocked) } else { none }
-  expect found.nearest?.days != 0
+  expect found.dead_end?.nearest?.days != 0
 }
 
 test "the total without the dates is given if there are any, even if they cost nothing" {

@@ -1,7 +1,8 @@
 // The chart's words: its summary, and the lines beside each band.
 import markup
 import time
-import ../planner { Itinerary }
+import ../plan { Plan }
+import ../planner { DeadEnd }
 import ../promise { Promise }
 import ../slip { Slip, last_departure }
 import ../voyage { Passage, Voyage }
@@ -25,18 +26,17 @@ fn promise_text(promise: Promise) -> Text { "{promise.kind()} {date_text(promise
 
 fn average(total: Int, days: Int) -> Text { (F64(total) / F64(days)).to_fixed(1) }
 
-pub fn summary(voyage: Voyage, itinerary: Itinerary) -> Label {
-  reached = itinerary.departures.size
-  if voyage.passages.get(reached) is some(blocked) {
-    text = "No itinerary: passage {reached + 1}, {blocked.name}, can’t be reached."
+pub fn summary(voyage: Voyage, plan: Plan) -> Label {
+  if plan.outcome is :dead_end(blocked) {
+    name = voyage.passages[blocked.index].name
+    text = "No itinerary: passage {blocked.index + 1}, {name}, can’t be reached."
     return Label { text, style: "summary trouble" }
   }
 
   days = voyage.passages.sum(passage => passage.days)
-  first = date_text(itinerary.departures[0])
-  last = date_text(voyage.stay_start(itinerary.departures, reached))
-  var score =
-    "total score {itinerary.total.with_commas()}, or {average(itinerary.total, days)} a day"
+  first = date_text(plan.departures[0])
+  last = date_text(voyage.stay_start(plan.departures, plan.departures.size))
+  var score = "total score {plan.total.with_commas()}, or {average(plan.total, days)} a day"
   if planner.total_without_dates(voyage) is some(free) {
     score += " · {free.with_commas()} without the dates"
   }
@@ -94,15 +94,15 @@ fn readiness(refused: [Int]) -> Text {
   "Ready in {refused.size} of the {weeks} weeks {dates}"
 }
 
-fn dead_end(itinerary: Itinerary) -> List<Label> {
-  reason: Text = match itinerary.nearest {
+fn dead_end(blocked: DeadEnd) -> List<Label> {
+  reason: Text = match blocked.nearest {
     some(miss) => "Misses its dates by {miss.days.with_noun("day")} at best, leaving {date_text(miss.departure)}"
     none => "Every departure meets a forbidden season"
   }
 
   [
     Label { text: "Can’t be reached", style: "trouble" },
-    Label { text: readiness(itinerary.refused) },
+    Label { text: readiness(blocked.refused) },
     Label { text: reason },
   ]
 }
@@ -112,17 +112,20 @@ pub fn promise_line(promise: Promise) -> Text {
   "Must {promise_text(promise)}{name}"
 }
 
-// Returns the lines beside each band. `slips` is empty if the voyage can't be finished.
-pub fn for_rows(voyage: Voyage, itinerary: Itinerary, slips: [Slip]) -> List<List<Label>> {
+// Returns the lines beside each band.
+pub fn for_rows(voyage: Voyage, plan: Plan) -> List<List<Label>> {
   var rows = List<List<Label>>()
   for row, passage in voyage.passages {
     var lines: List<Label> = [Label { text: "{row + 1}. {passage.name}", style: "name" }]
-    if itinerary.departures.get(row) is some(departure) {
+    if plan.departures.get(row) is some(departure) {
       lines.push(sailing(passage, departure))
-      if slips.get(row) is some(slip) { lines.push(slipping(voyage, slip, departure, row)) }
+      if plan.outcome is :complete(slips) {
+        lines.push(slipping(voyage, slips[row], departure, row))
+      }
+
       lines.push(season_end(passage, departure))
-    } else if row == itinerary.departures.size {
-      lines.append(dead_end(itinerary))
+    } else if plan.outcome is :dead_end(blocked) and row == blocked.index {
+      lines.append(dead_end(blocked))
     }
 
     lines += passage.promises.map(promise => Label {

@@ -1,6 +1,6 @@
 // The key to the chart's marks.
 import markup
-import ../planner { Itinerary }
+import ../plan { Outcome }
 import ./date_marks { arrow }
 import ./layout { legend_line_height, margin, text_width }
 import ./seasons { shade }
@@ -59,18 +59,17 @@ fn line(entries: [Entry], y: Int) -> Html {
   "<g>{keys}</g>\n"
 }
 
-// Only a complete itinerary has slips, and only an incomplete one has refused departures. The marks
-// for dates have a second line.
-pub fn draw(itinerary: Itinerary, has_dates: Bool) -> Html {
+// The marks for dates have a second line.
+pub fn draw(outcome: Outcome, has_dates: Bool) -> Html {
   var first: List<Entry> = [:scores, :forbidden, :route]
   var second: List<Entry> = [:from_date, :by_date]
-  if itinerary.refused.is_empty() {
-    first += [:slip, :last_departure]
-  } else if itinerary.nearest is none {
-    first += [:last_departure, :refused]
-  } else {
-    first += [:last_departure, :refused_or_missed]
-    second.push(:nearest)
+  match outcome {
+    :complete(_) => first += [:slip, :last_departure]
+    :dead_end(blocked) if blocked.nearest is none => first += [:last_departure, :refused]
+    :dead_end(_) => {
+      first += [:last_departure, :refused_or_missed]
+      second.push(:nearest)
+    }
   }
 
   if has_dates {

@@ -1,8 +1,7 @@
 // Puts the chart together as an SVG file.
 import markup
 import time
-import ../planner { Itinerary }
-import ../slip { Slip }
+import ../plan { Plan }
 import ../voyage { Voyage }
 import ./date_marks
 import ./labels
@@ -15,33 +14,29 @@ const style: Html = embed "style.html"
 const dates_style: Html = embed "dates_style.html"
 
 // Returns the last day that the chart has to show.
-fn last_day_shown(voyage: Voyage, itinerary: Itinerary, slips: [Slip]) -> Int {
-  departures = itinerary.departures
-  if itinerary.refused.last() is some(latest) {
-    return latest + voyage.passages[departures.size].days
-  }
+fn last_day_shown(voyage: Voyage, plan: Plan) -> Int {
+  match plan.outcome {
+    :complete(slips) => {
+      var last = voyage.stay_start(plan.departures, plan.departures.size)
+      for row, slip in slips {
+        last = max(last, plan.departures[row] + slip.days + voyage.passages[row].days)
+      }
 
-  var last = voyage.stay_start(departures, departures.size)
-  for row, slip in slips {
-    last = max(last, departures[row] + slip.days + voyage.passages[row].days)
+      last
+    }
+    :dead_end(blocked) => {
+      latest = blocked.refused.last() else panic("every stay ends on some day")
+      latest + voyage.passages[blocked.index].days
+    }
   }
-
-  last
 }
 
-pub fn svg(voyage: Voyage, itinerary: Itinerary) -> Text {
-  departures = itinerary.departures
-  slips: List<Slip> = if departures.size == voyage.passages.size {
-    slip.slips(voyage, departures)
-  } else {
-    []
-  }
-
-  summary = labels.summary(voyage, itinerary)
-  rows = labels.for_rows(voyage, itinerary, slips)
+pub fn svg(voyage: Voyage, plan: Plan) -> Text {
+  summary = labels.summary(voyage, plan)
+  rows = labels.for_rows(voyage, plan)
   label_width =
     rows.flat_map(lines => lines.map(line => line.width())).max() else panic("every row has a name")
-  last_day = last_day_shown(voyage, itinerary, slips)
+  last_day = last_day_shown(voyage, plan)
 
   // An arrow on the first day points out of the months, toward the words.
   clearance = 12 + if voyage.has_dates() { date_marks.arrow_length } else { 0 }
@@ -53,33 +48,35 @@ pub fn svg(voyage: Voyage, itinerary: Itinerary) -> Text {
   )
 
   var parts: List<Html> = [
-    legend.draw(itinerary, voyage.has_dates()),
+    legend.draw(plan.outcome, voyage.has_dates()),
     seasons.calendar(layout, rows.size),
   ]
   for row, passage in voyage.passages {
     parts.push(labels.draw(layout, rows[row], row))
     parts.push(seasons.band(layout, passage, row))
-    departure = departures.get(row) else continue
+    departure = plan.departures.get(row) else continue
     parts.push(thread.last_chance(layout, passage, departure, row))
-    if slips.get(row) is some(room) {
-      parts.push(thread.slip_area(layout, passage, departure, room, row))
+    if plan.outcome is :complete(slips) {
+      parts.push(thread.slip_area(layout, passage, departure, slips[row], row))
     }
   }
 
-  reached = departures.size
-  if voyage.passages.get(reached) is some(blocked) {
-    parts.push(thread.dead_end(layout, blocked, itinerary.refused, reached))
-    if itinerary.nearest is some(miss) {
-      parts.push(thread.nearest(layout, blocked, miss.departure, reached))
+  if plan.outcome is :dead_end(blocked) {
+    passage = voyage.passages[blocked.index]
+    parts.push(thread.dead_end(layout, passage, blocked.refused, blocked.index))
+    if blocked.nearest is some(miss) {
+      parts.push(thread.nearest(layout, passage, miss.departure, blocked.index))
     }
   }
 
   // Scores and dates go on top, since any line may cross a score, and a date may be on the route.
-  parts.push(thread.route(layout, voyage, departures))
+  parts.push(thread.route(layout, voyage, plan.departures))
   for row, passage in voyage.passages {
     parts.push(seasons.score_numbers(layout, passage, row))
     parts.push(date_marks.draw(layout, passage, row))
-    if row > reached { parts.push(thread.veil(layout, row)) }
+    if plan.outcome is :dead_end(blocked) and row > blocked.index {
+      parts.push(thread.veil(layout, row))
+    }
   }
 
   heading_width = max(text_width(voyage.title, 30), text_width(summary.text, 15))

@@ -1,10 +1,9 @@
 import random
 import ../helpers { between, day, passage, promised, voyage_from }
-import ../planner
 import ../voyage { Passage, Score }
 import ./reader { Chart, Spot }
 
-fn chart_of(trip: Voyage) -> Text { svg(trip, planner.best_itinerary(trip)) }
+fn chart_of(trip: Voyage) -> Text { svg(trip, Plan.best(trip)) }
 
 test "each passage has a row of at least twelve months" {
   chart = chart_of(voyage_from("2027-01-01", [passage(0, 0, days: 3), passage(0, 0, days: 3)]))

@@ -3,6 +3,7 @@ import random
 import time
 import ../helpers { between, voyage_from }
 import ../model { Model, long_voyage, random_voyage }
+import ../plan { Plan }
 import ../planner { Itinerary }
 import ../promise { Promise }
 import ../slip { Slip }
@@ -13,7 +14,8 @@ import ./reader { Chart, Level, Span, Spot, month_names }
 data Charted { voyage: Voyage, itinerary: Itinerary, model: Model, chart: Chart }
 
 fn Charted.new(voyage: Voyage, itinerary: Itinerary) -> Charted {
-  Charted { voyage, itinerary, model: Model(voyage), chart: Chart(page.svg(voyage, itinerary)) }
+  chart = Chart(page.svg(voyage, Plan(voyage, itinerary)))
+  Charted { voyage, itinerary, model: Model(voyage), chart }
 }
 
 // A short voyage often can't be finished. A long one keeps the itinerary that it was drawn with,
@@ -31,6 +33,8 @@ fn charted(seed: u64, most_dates: Int = 0) -> Charted {
 
 fn Charted.is_complete(self) -> Bool { @itinerary.departures.size == @voyage.passages.size }
 
+fn Charted.refused(self) -> List<Int> { @itinerary.dead_end?.refused else [] }
+
 fn Charted.slips(self) -> List<Slip> {
   if @is_complete() { @model.slips(@itinerary.departures) } else { [] }
 }
@@ -44,7 +48,7 @@ fn Charted.crossing(self, row: Int, departure: Int) -> (Spot, Spot) {
 // Returns the day of the latest arrival, after any slip or refused departure.
 fn Charted.last_arrival(self) -> Int {
   planned = @itinerary.departures
-  if @itinerary.refused.max() is some(day) { return day + @voyage.passages[planned.size].days }
+  if @refused().max() is some(day) { return day + @voyage.passages[planned.size].days }
   var last = planned[0]
   for row, slip in @slips() {
     last = max(last, planned[row] + slip.days + @voyage.passages[row].days)
@@ -306,7 +310,7 @@ test "only the passage that can't be reached is outlined, and only later ones fa
   expect chart.all("blocked").map(outline => (chart.row_of(outline), chart.days_under(outline)))
     == if drawn.is_complete() { [] } else { [(blocked, (chart.first_day(), chart.last_day()))] }
 
-  tries = drawn.itinerary.refused.map(day => drawn.crossing(blocked, day))
+  tries = drawn.refused().map(day => drawn.crossing(blocked, day))
   expect chart.lines("refused-route").map(line => (line[0], line[line.size - 1])) == tries
   expect chart.dots("refused") == tries.map(((leaves, _)) => leaves)
 
