@@ -38,9 +38,10 @@ fn stack_rows(voyage: Voyage) -> List<Row> {
   rows + [Row { top, band_top: top }]
 }
 
-// Covers these days and two months more, and at least a year, so that every season is seen.
-pub fn Layout.covering(first: time.Date, last: time.Date, left: Int, voyage: Voyage) -> Layout {
-  first_month = first.year_month()
+// Covers the days from the voyage's start to `last` and two months more, and at least a year, so
+// that every season is seen.
+pub fn Layout.covering(voyage: Voyage, last: time.Date, left: Int) -> Layout {
+  first_month = voyage.start.year_month()
   later_months = max(first_month.months_until(last.year_month()) + 2, 11)
   end_of_calendar = time.YearMonth { year: 9999, month: 12 }
   Layout {

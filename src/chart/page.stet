@@ -4,14 +4,33 @@ import time
 import ../plan { Plan }
 import ../voyage { Voyage }
 import ./date_marks
-import ./labels
+import ./labels { Label }
 import ./layout { Layout, margin, px, text_width }
 import ./legend
 import ./seasons
 import ./thread
 
 const style: Html = embed "style.html"
+
+// This is a separate sheet so that only a chart with dates carries the styles of their marks.
 const dates_style: Html = embed "dates_style.html"
+
+pub fn svg(voyage: Voyage, plan: Plan) -> Text {
+  rows = labels.for_rows(voyage, plan)
+  layout = lay_out(voyage, plan, rows)
+  document(layout, voyage, labels.summary(voyage, plan), layers(layout, voyage, plan, rows)).xml()
+}
+
+// The months begin to the right of the widest line of words.
+fn lay_out(voyage: Voyage, plan: Plan, rows: [List<Label>]) -> Layout {
+  label_width =
+    rows.flat_map(lines => lines.map(line => line.width())).max() else panic("every row has a name")
+
+  // An arrow on the first day points out of the months, toward the words.
+  clearance = 12 + if voyage.has_dates() { date_marks.arrow_length } else { 0 }
+  last = time.Date.from_day_number(last_day_shown(voyage, plan))
+  Layout.covering(voyage, last, left: margin + label_width + clearance)
+}
 
 // Returns the last day that the chart has to show.
 fn last_day_shown(voyage: Voyage, plan: Plan) -> Int {
@@ -31,22 +50,8 @@ fn last_day_shown(voyage: Voyage, plan: Plan) -> Int {
   }
 }
 
-pub fn svg(voyage: Voyage, plan: Plan) -> Text {
-  summary = labels.summary(voyage, plan)
-  rows = labels.for_rows(voyage, plan)
-  label_width =
-    rows.flat_map(lines => lines.map(line => line.width())).max() else panic("every row has a name")
-  last_day = last_day_shown(voyage, plan)
-
-  // An arrow on the first day points out of the months, toward the words.
-  clearance = 12 + if voyage.has_dates() { date_marks.arrow_length } else { 0 }
-  layout = Layout.covering(
-    voyage.start,
-    time.Date.from_day_number(last_day),
-    margin + label_width + clearance,
-    voyage,
-  )
-
+// Returns the chart's parts in the order that they're painted.
+fn layers(layout: Layout, voyage: Voyage, plan: Plan, rows: [List<Label>]) -> List<Html> {
   var parts: List<Html> = [
     legend.draw(plan.outcome, voyage.has_dates()),
     seasons.calendar(layout, rows.size),
@@ -79,11 +84,16 @@ pub fn svg(voyage: Voyage, plan: Plan) -> Text {
     }
   }
 
+  parts
+}
+
+// Puts the parts on a page under the title and the summary, and makes it large enough for them all.
+fn document(layout: Layout, voyage: Voyage, summary: Label, parts: [Html]) -> Html {
   heading_width = max(text_width(voyage.title, 30), text_width(summary.text, 15))
   width = px(max(layout.right(), F64(margin + heading_width)) + F64(2 * margin))
-  height = layout.row_top(rows.size) + 2 * margin
+  height = layout.row_top(voyage.passages.size) + 2 * margin
   styles: List<Html> = if voyage.has_dates() { [style, dates_style] } else { [style] }
-  page: Html = """
+  """
     <svg xmlns="http://www.w3.org/2000/svg" width="{width}" height="{height}" viewBox="0 0 {width} {height}">
     <title>{voyage.title}</title>
     {styles}<rect class='paper' width='100%' height='100%'/>
@@ -92,5 +102,4 @@ pub fn svg(voyage: Voyage, plan: Plan) -> Text {
     {parts}</svg>
 
     """
-  page.xml()
 }

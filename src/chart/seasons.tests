@@ -2,9 +2,7 @@ import ../helpers { between, date, day, passage, voyage_from }
 import ../season { Season }
 
 fn year_from(first: Str) -> Layout {
-  Layout.covering(date(first), date(first), left: 100, voyage: voyage_from(first, [
-    passage(0, 0, days: 1),
-  ]))
+  Layout.covering(voyage_from(first, [passage(0, 0, days: 1)]), last: date(first), left: 100)
 }
 
 test "a band has each month's score and shade, from the month of the start" {
