@@ -2,7 +2,7 @@ import random
 import ./chart/page
 import ./chart/reader { Chart, month_names }
 import ./helpers { between, passage, promised, voyage_from }
-import ./model { long_voyage, random_voyage }
+import ./model { long_voyage, random_voyage, with_and_without_dates }
 
 fn list_of(trip: Voyage) -> Text { text(trip, Plan.best(trip)) }
 
@@ -93,7 +93,7 @@ fn list_from_chart(chart: Chart) -> List<Text> {
 
 test "the list and the chart tell the same plan" (seed: u64) {
   var rng = random.new(seed)
-  most_dates = each(0, 4)
+  most_dates = with_and_without_dates()
   for drawn in [random_voyage(edit rng, most_dates), long_voyage(edit rng, most_dates).0] {
     chart = Chart(page.svg(drawn, Plan.best(drawn)))
     expect list_of(drawn) == list_from_chart(chart).join("\n") + "\n"
@@ -108,7 +108,7 @@ fn listed_delay(line: Str) -> Int {
 
 test "each amber area is as many days wide as the list's slip" (seed: u64) {
   var rng = random.new(seed)
-  drawn = long_voyage(edit rng, most_dates: each(0, 4)).0
+  drawn = long_voyage(edit rng, with_and_without_dates()).0
   chart = Chart(page.svg(drawn, Plan.best(drawn)))
   delays = list_of(drawn).lines()[..drawn.passages.size].map(line => listed_delay(line))
   expect chart.lines("slip-area").map(area => area[1].day - area[0].day)

@@ -7,7 +7,7 @@ import server/scenarios {
   CommandResult, main_host, read_file, read_file_bytes, run_command, start_command, write_file,
 }
 import ./helpers { file_text }
-import ./model { long_voyage, random_voyage }
+import ./model { long_voyage, random_voyage, with_and_without_dates }
 
 const sample = """
   title Out and back  # and home for supper
@@ -35,7 +35,7 @@ pub fn refusal(exit_code: u8, message: Str) -> CommandResult {
 test "the command charts or lists the best itinerary of the voyage that it's given" (seed: u64)
     with scenarios {
   var rng = random.new(seed)
-  most_dates = each(0, 4)
+  most_dates = with_and_without_dates()
   drawn = if rng.below(4) == 0 {
     long_voyage(edit rng, most_dates).0
   } else {

@@ -9,6 +9,11 @@ import ./season { MonthDay, Season }
 import ./slip { Limit, Slip }
 import ./voyage { Passage, Score, Stay, Voyage }
 
+// Runs the test twice, and gives it the `most_dates` for each run. A voyage with no dates at all
+// has its own total, legend and styles, and a draw that allows dates seldom gives one. Four is
+// enough for a passage to have a date of each kind, or several that compete.
+pub fn with_and_without_dates() -> Int { each(0, 4) }
+
 // Draws a voyage of up to four passages, with few scores so that ties are common. Each
 // passage has up to `most_dates` dates, near the days of some way to sail that keeps the stays.
 pub fn random_voyage(edit rng: random.Rng, most_dates: Int = 0) -> Voyage {

@@ -1,6 +1,6 @@
 import random
 import ./helpers { between, day, passage, promised, voyage_from }
-import ./model { Model, long_voyage, random_voyage }
+import ./model { Model, long_voyage, random_voyage, with_and_without_dates }
 import ./promise { Bound, Event, Promise }
 import ./voyage { Score }
 
@@ -65,7 +65,7 @@ test "no date bends a season, a stay or another date" {
 
 test "agrees with trying every itinerary" (seed: u64) {
   var rng = random.new(seed)
-  drawn = random_voyage(edit rng, most_dates: each(0, 4))
+  drawn = random_voyage(edit rng, with_and_without_dates())
   slow = Model(drawn)
   found = best_itinerary(drawn)
   reached = found.departures.size
@@ -84,7 +84,7 @@ test "agrees with trying every itinerary" (seed: u64) {
 
 test "the refused days are all those on which the blocked passage was ready" (seed: u64) {
   var rng = random.new(seed)
-  drawn = random_voyage(edit rng, most_dates: each(0, 4))
+  drawn = random_voyage(edit rng, with_and_without_dates())
   found = best_itinerary(drawn)
   blocked = found.departures.size
   if blocked == drawn.passages.size {
@@ -101,7 +101,7 @@ test "the refused days are all those on which the blocked passage was ready" (se
 
 test "a long voyage's refused days are all those on which it was ready" (seed: u64) {
   var rng = random.new(seed)
-  var drawn = long_voyage(edit rng, most_dates: each(0, 4)).0
+  var drawn = long_voyage(edit rng, with_and_without_dates()).0
   blocked = rng.below(drawn.passages.size)
   drawn.passages[blocked].forbidden.push(between("01-01", "12-31"))
   found = best_itinerary(drawn)
@@ -111,7 +111,7 @@ test "a long voyage's refused days are all those on which it was ready" (seed: u
 
 test "a blocked passage's nearest miss is the model's, and is a miss" (seed: u64) {
   var rng = random.new(seed)
-  drawn = random_voyage(edit rng, most_dates: each(0, 4))
+  drawn = random_voyage(edit rng, with_and_without_dates())
   found = best_itinerary(drawn)
   blocked = found.departures.size
   expect found.dead_end?.nearest

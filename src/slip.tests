@@ -1,6 +1,6 @@
 import random
 import ./helpers { between, day, passage, promised, voyage_from }
-import ./model { Model, long_voyage, random_voyage }
+import ./model { Model, long_voyage, random_voyage, with_and_without_dates }
 import ./planner
 
 test "the last departure arrives on the eve of the next forbidden season" {
@@ -114,7 +114,7 @@ test "a slip doesn't jump over a season of one day" {
 
 test "every whole week of the slip can be sailed in the same seasons, and no more" (seed: u64) {
   var rng = random.new(seed)
-  drawn = random_voyage(edit rng, most_dates: each(0, 4))
+  drawn = random_voyage(edit rng, with_and_without_dates())
   planned = planner.best_itinerary(drawn).departures
   if planned.size < drawn.passages.size { return }
 
@@ -138,7 +138,7 @@ test "every whole week of the slip can be sailed in the same seasons, and no mor
 
 test "the slip's last days can be sailed in the same seasons, and no later one" (seed: u64) {
   var rng = random.new(seed)
-  (drawn, planned) = long_voyage(edit rng, most_dates: each(0, 4))
+  (drawn, planned) = long_voyage(edit rng, with_and_without_dates())
   slow = Model(drawn)
   for index, slip in slips(drawn, planned) {
     for delay in max(slip.days - 7, 0)..=slip.days + 7 {
@@ -149,7 +149,7 @@ test "the slip's last days can be sailed in the same seasons, and no later one" 
 
 test "a long voyage's slips, and what ends them, agree with trying every delay" (seed: u64) {
   var rng = random.new(seed)
-  (drawn, planned) = long_voyage(edit rng, most_dates: each(0, 4))
+  (drawn, planned) = long_voyage(edit rng, with_and_without_dates())
   expect slips(drawn, planned) == Model(drawn).slips(planned)
 }
 
@@ -171,7 +171,7 @@ fn with_only(trip: Voyage, limit: Limit) -> Voyage {
 
 test "the limit that's named would end the slip all by itself" (seed: u64) {
   var rng = random.new(seed)
-  (drawn, planned) = long_voyage(edit rng, most_dates: each(0, 4))
+  (drawn, planned) = long_voyage(edit rng, with_and_without_dates())
   for index, slip in slips(drawn, planned) {
     alone = Model(with_only(drawn, slip.limit))
     expect alone.can_finish(planned, index, slip.days)

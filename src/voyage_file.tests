@@ -1,7 +1,7 @@
 // The tests of what a name may hold are in names.tests.
 import random
 import ./helpers { between, date, file_text, passage, promised }
-import ./model { long_voyage, random_voyage }
+import ./model { long_voyage, random_voyage, with_and_without_dates }
 
 pub const sample = """
   # Our plan
@@ -40,7 +40,7 @@ test "reads every kind of line" {
 
 test "a voyage that's written out reads back the same" (seed: u64) {
   var rng = random.new(seed)
-  most_dates = each(0, 4)
+  most_dates = with_and_without_dates()
   for drawn in [random_voyage(edit rng, most_dates), long_voyage(edit rng, most_dates).0] {
     expect read(file_text(drawn)) == drawn
   }

@@ -2,7 +2,7 @@
 import random
 import time
 import ../helpers { between, voyage_from }
-import ../model { Model, long_voyage, random_voyage }
+import ../model { Model, long_voyage, random_voyage, with_and_without_dates }
 import ../plan { Plan }
 import ../planner { Itinerary }
 import ../promise { Promise }
@@ -20,7 +20,7 @@ fn Charted.new(voyage: Voyage, itinerary: Itinerary) -> Charted {
 
 // A short voyage often can't be finished. A long one keeps the itinerary that it was drawn with,
 // since a distant passage's season seldom ends a slip in the best one.
-fn charted(seed: u64, most_dates: Int = 0) -> Charted {
+fn charted_with(seed: u64, most_dates: Int) -> Charted {
   var rng = random.new(seed)
   if rng.below(3) == 0 {
     (long, departures) = long_voyage(edit rng, most_dates)
@@ -30,6 +30,8 @@ fn charted(seed: u64, most_dates: Int = 0) -> Charted {
   short = random_voyage(edit rng, most_dates)
   Charted(short, planner.best_itinerary(short))
 }
+
+fn charted(seed: u64) -> Charted { charted_with(seed, with_and_without_dates()) }
 
 fn Charted.is_complete(self) -> Bool { @itinerary.departures.size == @voyage.passages.size }
 
@@ -58,7 +60,7 @@ fn Charted.last_arrival(self) -> Int {
 }
 
 test "the headings run from the start to two months past the last arrival" (seed: u64) {
-  drawn = charted(seed, most_dates: each(0, 4))
+  drawn = charted(seed)
   chart = drawn.chart
   first = drawn.voyage.start.year_month()
   needed = first.months_until(time.Date.from_day_number(drawn.last_arrival()).year_month()) + 1
@@ -68,7 +70,7 @@ test "the headings run from the start to two months past the last arrival" (seed
 }
 
 test "a line marks each new year" (seed: u64) {
-  chart = charted(seed, most_dates: each(0, 4)).chart
+  chart = charted(seed).chart
   expect chart.all("new-year").map(line => chart.day_starting(line.corners()[0].0))
     == chart.months
       .filter(month => month.month == 1)
@@ -76,7 +78,7 @@ test "a line marks each new year" (seed: u64) {
 }
 
 test "each row has its own passage's shade and score under each month" (seed: u64) {
-  Charted { voyage, chart, .. } = charted(seed, most_dates: each(0, 4))
+  Charted { voyage, chart, .. } = charted(seed)
   shades = chart.scale().map(swatch => swatch.attribute("fill"))
   cells = chart.all("cell")
   numbers = chart.all("score")
@@ -119,7 +121,7 @@ test "the legend puts each caption beside its own mark" {
   var keys = Set<(Text, Text)>()
   for seed in 0..40 {
     var mark = ""
-    for element in charted(u64(seed / 2), most_dates: 4 * (seed % 2)).chart.elements {
+    for element in charted_with(u64(seed / 2), most_dates: 4 * (seed % 2)).chart.elements {
       class = element.attribute("class")
       if class.ends_with(" key") { mark = class.trim_suffix(" key") }
       if element.tag == "text" and class.is_empty() { keys.add((mark, element.text)) }
@@ -141,7 +143,7 @@ test "the legend puts each caption beside its own mark" {
 }
 
 test "each row is hatched on just its own passage's forbidden days" (seed: u64) {
-  Charted { voyage, model, chart, .. } = charted(seed, most_dates: each(0, 4))
+  Charted { voyage, model, chart, .. } = charted(seed)
   var hatched = List.filled(voyage.passages.size, List<Int>())
   for hatching in chart.all("forbidden") {
     row = chart.row_of(hatching)
@@ -160,7 +162,7 @@ test "each row is hatched on just its own passage's forbidden days" (seed: u64) 
 }
 
 test "a season's name is written on its own hatching" (seed: u64) {
-  chart = charted(seed, most_dates: each(0, 4)).chart
+  chart = charted(seed).chart
   for caption in chart.all("season halo") {
     expect chart.all("forbidden").any(hatching => {
       hatching.text == caption.text
@@ -171,7 +173,7 @@ test "a season's name is written on its own hatching" (seed: u64) {
 }
 
 test "the thread crosses each passage's own band, on the planned days" (seed: u64) {
-  drawn = charted(seed, most_dates: each(0, 4))
+  drawn = charted(seed)
   var route: List<Spot> = [Spot { day: drawn.voyage.start.day_number(), level: :above(0) }]
   var departures = List<Spot>()
   for row, day in drawn.itinerary.departures {
@@ -191,7 +193,7 @@ test "the thread crosses each passage's own band, on the planned days" (seed: u6
 }
 
 test "each amber area runs from the planned sailing to the latest one" (seed: u64) {
-  drawn = charted(seed, most_dates: each(0, 4))
+  drawn = charted(seed)
   planned = drawn.itinerary.departures
   var areas = List<List<Spot>>(), bars = List<List<Spot>>()
   for row, slip in drawn.slips() {
@@ -236,7 +238,7 @@ fn Charted.expect_last_departures(self) {
 }
 
 test "each last departure among the months has its ring and dotted line" (seed: u64) {
-  charted(seed, most_dates: each(0, 4)).expect_last_departures()
+  charted(seed).expect_last_departures()
 }
 
 test "a last departure is marked up to the last day, however near the edge its season is" {
@@ -252,7 +254,7 @@ test "a last departure is marked up to the last day, however near the edge its s
 test "each date among the months is marked on its day and row, and points the way it allows" (
   seed: u64,
 ) {
-  Charted { voyage, chart, .. } = charted(seed, most_dates: each(0, 4))
+  Charted { voyage, chart, .. } = charted(seed)
   var expected = List<(Spot, Bool, Text)>()
   for row, passage in voyage.passages {
     for at, promise in passage.promises {
@@ -272,7 +274,7 @@ test "each date among the months is marked on its day and row, and points the wa
 }
 
 test "a date's mark has a lane to itself, on its own band's side of the stay in port" (seed: u64) {
-  chart = charted(seed, most_dates: 9).chart
+  chart = charted_with(seed, most_dates: 9).chart
   arrows = chart.arrows()
   texts =
     chart.elements.filter(text => text.tag == "text" and text.number("x") >= chart.columns[0].from)
@@ -291,7 +293,7 @@ test "a date's mark has a lane to itself, on its own band's side of the stay in 
 }
 
 test "the nearest miss is picked out among the refused departures" (seed: u64) {
-  drawn = charted(seed, most_dates: 4)
+  drawn = charted_with(seed, most_dates: 4)
   blocked = drawn.itinerary.departures.size
   var lines = List<List<Spot>>()
   if not drawn.is_complete() and drawn.model.nearest(blocked) is some(miss) {
@@ -304,7 +306,7 @@ test "the nearest miss is picked out among the refused departures" (seed: u64) {
 }
 
 test "only the passage that can't be reached is outlined, and only later ones fade" (seed: u64) {
-  drawn = charted(seed, most_dates: each(0, 4))
+  drawn = charted(seed)
   chart = drawn.chart
   blocked = drawn.itinerary.departures.size
   expect chart.all("blocked").map(outline => (chart.row_of(outline), chart.days_under(outline)))
@@ -329,7 +331,7 @@ test "only the passage that can't be reached is outlined, and only later ones fa
 
 // The cells are opaque, and the amber area nearly so.
 test "no mark is painted over, or lies off the page" (seed: u64) {
-  chart = charted(seed, most_dates: each(0, 4)).chart
+  chart = charted(seed).chart
   classes = chart.elements.map(element => element.attribute("class"))
   for (under, over) in [
     ("paper", "cell"),
@@ -366,7 +368,7 @@ test "no mark is painted over, or lies off the page" (seed: u64) {
 
 // The veil over a passage that we never come to is meant to fade its scores, with all the rest.
 test "nothing is painted over a score, and only a veil fades one" (seed: u64) {
-  chart = charted(seed, most_dates: each(0, 4)).chart
+  chart = charted(seed).chart
   first = chart.elements.find_where(element => element.attribute("class") == "score")
     else panic("there are no scores")
   var later = List<Span>()
@@ -382,7 +384,7 @@ test "nothing is painted over a score, and only a veil fades one" (seed: u64) {
 
 // A dark number can't be read on a dark line, even if it's on top.
 test "each score has a solid edge of paper, which parts it from any line beneath" {
-  chart = charted(0, most_dates: each(0, 4)).chart
+  chart = charted(0).chart
   expect chart.style("score", "stroke") == chart.style("paper", "fill")
   expect chart.style("score", "stroke-width") == "3px"
   expect chart.style("score", "paint-order") == "stroke"
@@ -390,7 +392,7 @@ test "each score has a solid edge of paper, which parts it from any line beneath
 }
 
 test "the lines beside the rows don't overlap, however many dates there are" (seed: u64) {
-  chart = charted(seed, most_dates: 9).chart
+  chart = charted_with(seed, most_dates: 9).chart
   var above = 0.0
   for row in 0..chart.bands.size {
     for at, line in chart.lines_beside(row) {
@@ -402,7 +404,7 @@ test "the lines beside the rows don't overlap, however many dates there are" (se
 
 // A mark with no style would be drawn in solid black, or not at all.
 test "every mark has a style" (seed: u64) {
-  chart = charted(seed, most_dates: each(0, 4)).chart
+  chart = charted(seed).chart
   style = chart.elements.filter(element => element.tag == "style").map(sheet => sheet.text).join("")
   styled = Set.of(style.replace(",", " ").words().map(word => copy word))
   for element in chart.elements {
@@ -449,7 +451,7 @@ fn slip_words(voyage: Voyage, slip: Slip, departure: Int, row: Int) -> Text {
 }
 
 test "the words beside a planned passage give its dates, its slip and what ends that" (seed: u64) {
-  drawn = charted(seed, most_dates: each(0, 4))
+  drawn = charted(seed)
   slips = drawn.slips()
   for row, day in drawn.itinerary.departures {
     Passage { name, days, .. } = drawn.voyage.passages[row]
@@ -469,7 +471,7 @@ test "the words beside a planned passage give its dates, its slip and what ends 
 }
 
 test "a slip's words are red just if it's less than a week" (seed: u64) {
-  drawn = charted(seed, most_dates: each(0, 4))
+  drawn = charted(seed)
   for row, slip in drawn.slips() {
     expect drawn.chart.lines_beside(row)[2].attribute("class")
       == if slip.days < 7 { "tight" } else { "slack" }
@@ -477,7 +479,7 @@ test "a slip's words are red just if it's less than a week" (seed: u64) {
 }
 
 test "each stay is given in weeks, where it ends" (seed: u64) {
-  Charted { voyage, itinerary, chart, .. } = charted(seed, most_dates: each(0, 4))
+  Charted { voyage, itinerary, chart, .. } = charted(seed)
   captions = chart.all("stay")
   expect captions.size == itinerary.departures.size
   var arrival: Int = voyage.start.day_number()
@@ -503,7 +505,7 @@ fn ready_words(ready: [Int]) -> Text {
 
 test "the words give just the weeks in which a long voyage was ready" (seed: u64) {
   var rng = random.new(seed)
-  var long = long_voyage(edit rng, most_dates: each(0, 4)).0
+  var long = long_voyage(edit rng, with_and_without_dates()).0
   blocked = rng.below(long.passages.size)
   long.passages[blocked].forbidden.push(between("01-01", "12-31"))
 
@@ -515,7 +517,7 @@ test "the words give just the weeks in which a long voyage was ready" (seed: u64
 }
 
 test "the words sum up the voyage, or name the first passage that can't be reached" (seed: u64) {
-  drawn = charted(seed, most_dates: each(0, 4))
+  drawn = charted(seed)
   Charted { voyage, model, chart, .. } = drawn
   planned = drawn.itinerary.departures
   summaries = (chart.all("summary") + chart.all("summary trouble")).map(summary => summary.text)
