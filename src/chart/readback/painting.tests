@@ -2,14 +2,12 @@
 import ../reader { Span }
 import ./charted { charted, charted_with }
 
-// The cells are opaque, and the amber area nearly so.
+// The cells are opaque, and the amber area nearly so. The next test covers the scores.
 test "no mark is painted over, or lies off the page" (seed: u64) {
   chart = charted(seed).chart
   classes = chart.elements.map(element => element.attribute("class"))
   for (under, over) in [
     ("paper", "cell"),
-    ("cell", "score"),
-    ("slip-area", "score"),
     ("cell", "route-edge"),
     ("slip-area", "route-edge"),
     ("route-edge", "route"),
