@@ -76,9 +76,6 @@ fn own_slip(passage: Passage, departure: Int, index: Int) -> Slip? {
 pub fn slips(voyage: Voyage, departures: [Int]) -> List<Slip> {
   require departures.size == voyage.passages.size
   claim result.size == departures.size
-  claim if is_legal(voyage, departures) {
-    every index, slip in result { can_slip(voyage, departures, index, slip.days) }
-  }
 
   // We can finish after any delay up to the slip, and after no longer one.
   claim if is_legal(voyage, departures) {

@@ -83,6 +83,16 @@ spec fn is_allowance(
   }
 }
 
+// Leaving up to this many days late doesn't overrun the stay, meet a forbidden day or miss a date.
+pub spec fn can_slip(voyage: Voyage, departures: [Int], index: Int, days: Int) -> Bool {
+  if not 0 <= index < min(departures.size, voyage.passages.size) { return false }
+  passage = voyage.passages[index]
+  latest = departures[index] + days
+  latest - arrival_before(voyage, departures, index) <= 7 * passage.stay.max_weeks
+    and is_open(passage, departures[index], latest + passage.days)
+    and meets_dates(passage, latest)
+}
+
 spec fn is_safe_slip(voyage: Voyage, planned: [Int], index: Int, slip: Slip) -> Bool {
   lag = 7 * spare_weeks(voyage, planned, index + 1) + slip.days
   slip.days >= 0

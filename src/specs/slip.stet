@@ -6,16 +6,6 @@ pub spec fn is_open(passage: Passage, first: Int, last: Int) -> Bool {
   every day in first..=min(last, last_day) { not is_forbidden(passage, day) }
 }
 
-// Leaving up to this many days late doesn't overrun the stay, meet a forbidden day or miss a date.
-pub spec fn can_slip(voyage: Voyage, departures: [Int], index: Int, days: Int) -> Bool {
-  if not 0 <= index < min(departures.size, voyage.passages.size) { return false }
-  passage = voyage.passages[index]
-  latest = departures[index] + days
-  latest - arrival_before(voyage, departures, index) <= 7 * passage.stay.max_weeks
-    and is_open(passage, departures[index], latest + passage.days)
-    and meets_dates(passage, latest)
-}
-
 // The passage can leave on either day, and no forbidden season lies between the two sailings.
 pub spec fn is_same_season(passage: Passage, planned: Int, actual: Int) -> Bool {
   every day in min(planned, actual)..=max(planned, actual) + passage.days {
