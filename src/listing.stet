@@ -26,8 +26,8 @@ fn reason(voyage: Voyage, limit: Limit) -> Text {
   match limit {
     :longest_stay => "stay limit"
     :season_of(index) => "passage {index + 1}: season"
-    :date_of(index, at) => {
-      promise = voyage.passages[index].promises[at]
+    :date_of(index, promise_index) => {
+      promise = voyage.passages[index].promises[promise_index]
       "passage {index + 1}: {promise.kind()} {date(promise.day)}"
     }
   }

@@ -265,9 +265,12 @@ fn Model.first_missed(self, deadlines: [Int?], delayed: Int, departure: Int) -> 
   for index in delayed..deadlines.size {
     if deadlines[index] is some(last) { departures.retain(day => day <= last) }
     if departures.is_empty() { return :season_of(index) }
-    for date, promise in @voyage.passages[index].promises {
-      if promise.bound == :latest { departures.retain(day => @misses(index, day)[date] == 0) }
-      if departures.is_empty() { return :date_of(index, date) }
+    for promise_index, promise in @voyage.passages[index].promises {
+      if promise.bound == :latest {
+        departures.retain(day => @misses(index, day)[promise_index] == 0)
+      }
+
+      if departures.is_empty() { return :date_of(index, promise_index) }
     }
 
     next = @voyage.passages.get(index + 1) else break

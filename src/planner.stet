@@ -30,8 +30,8 @@ fn rank(arrival: Arrival?) -> Int { arrival?.total else -1 }
 // For each week that the passage might leave, from the earliest, returns the best week to have
 // arrived in this port.
 fn Port.best_weeks(self, passage: Passage) -> List<Int> {
-  spare_weeks = passage.stay.max_weeks - passage.stay.min_weeks
-  windows.best_positions(@arrivals.map(arrival => rank(arrival)), spare_weeks)
+  stay_range = passage.stay.max_weeks - passage.stay.min_weeks
+  windows.best_positions(@arrivals.map(arrival => rank(arrival)), stay_range)
 }
 
 // Returns the days on which the passage could leave this port, if it had no seasons or dates.

@@ -1,4 +1,5 @@
-// The dates that we've promised, such as to arrive by a certain day.
+// The dates that we've promised, such as to arrive by a certain day. What README.md, the chart and
+// the messages call a date is a `Promise` in the code: one `leave` or `arrive` line of the file.
 import time
 
 pub type Event = leave | arrive

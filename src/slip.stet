@@ -8,9 +8,12 @@ import ./voyage {
   is_safe, last_day, meets_dates,
 }
 
-// What a longer delay would break: the stay's maximum, or a season or a date of the passage at this
-// index, which is the delayed one or a later one. `date` is an index into that passage's promises.
-pub type Limit = longest_stay | season_of(Int) | date_of(passage: Int, date: Int)
+// What a longer delay would break: the stay's maximum, or a season or a date of some passage, which
+// is the delayed one or a later one. A passage's dates are its `promises`.
+pub type Limit =
+  | longest_stay
+  | season_of(passage_index: Int)
+  | date_of(passage_index: Int, promise_index: Int)
 
 // `days` is the longest delay. Earlier passages leave as planned, and later stays may shrink by the
 // day to their minimums to make up the time. `limit` is the first thing that one more day would
@@ -44,11 +47,10 @@ pub fn last_departure(passage: Passage, departure: Int) -> Int? {
   none
 }
 
-// The slip that both allow. If they end on the same day, it's blamed on `nearer`, which is none if
-// there's no limit.
-fn tighter(nearer: Slip?, further: Slip) -> Slip {
-  first = nearer else return further
-  if further.days < first.days { further } else { first }
+// Returns the slip that both allow. `first` comes before `second` in the order of blame, so it's
+// blamed if they end on the same day. `first` is none if it allows any delay.
+fn tighter(first: Slip?, second: Slip) -> Slip {
+  if first is some(slip) and slip.days <= second.days { slip } else { second }
 }
 
 // Returns the slip that the passage's own season and dates allow, or none if they allow any.
@@ -59,14 +61,14 @@ fn own_slip(passage: Passage, departure: Int, index: Int) -> Slip? {
 
   var slip = last_departure(passage, departure)
     .map(last => Slip { days: last - departure, limit: :season_of(index) })
-  for date, promise in passage.promises {
+  for promise_index, promise in passage.promises {
     invariant if is_allowed_departure(passage, departure) {
-      is_own_slip(passage, index, departure, date, slip)
+      is_own_slip(passage, index, departure, promise_index, slip)
     }
 
     if promise.bound == :earliest { continue }
     days = promise.margin(departure, departure + passage.days)
-    slip = tighter(slip, Slip { days, limit: :date_of(index, date) })
+    slip = tighter(slip, Slip { days, limit: :date_of(index, promise_index) })
   }
 
   slip
@@ -103,7 +105,13 @@ pub fn slips(voyage: Voyage, departures: [Int]) -> List<Slip> {
     }
 
     invariant if is_legal(voyage, departures) {
-      is_allowance(voyage, departures, index, 7 * spare_weeks(voyage, departures, index), onward)
+      is_allowance(
+        voyage,
+        departures,
+        index,
+        7 * total_spare_weeks(voyage, departures, index),
+        onward,
+      )
     }
 
     departure = departures[index]

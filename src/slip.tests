@@ -161,7 +161,7 @@ fn with_only(trip: Voyage, limit: Limit) -> Voyage {
     if limit != :longest_stay { leg.stay.max_weeks += 1 }
     if limit != :season_of(index) { leg.forbidden.clear() }
     leg.promises = match limit {
-      :date_of(blamed, date) if blamed == index => [leg.promises[date]]
+      :date_of(blamed, promise_index) if blamed == index => [leg.promises[promise_index]]
       else => []
     }
   }

@@ -18,7 +18,7 @@ pub data Passage {
   days: SailingDays,
   scores: [Score; 12],  // January first
   forbidden: List<Season>,
-  promises: List<Promise> = [],  // in the file's order
+  promises: List<Promise> = [],  // its dates, in the file's order
 }
 
 // The first stay begins on `start`.

@@ -63,8 +63,8 @@ fn slipping(voyage: Voyage, slip: Slip, departure: Int, row: Int) -> Label {
     :longest_stay => "stay limit"
     :season_of(index) if index == row => "season closes"
     :season_of(index) => "season of passage {index + 1}"
-    :date_of(index, date) => {
-      promised = promise_text(voyage.passages[index].promises[date])
+    :date_of(index, promise_index) => {
+      promised = promise_text(voyage.passages[index].promises[promise_index])
       if index == row { promised } else { "passage {index + 1}: {promised}" }
     }
   }

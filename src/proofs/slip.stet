@@ -23,10 +23,10 @@ spec fn is_first_miss(passage: Passage, index: Int, planned: Int, late: Int, lim
   late > planned and match limit {
     :longest_stay => false
     :season_of(blamed) => blamed == index and not keeps_season
-    :date_of(blamed, date) => blamed == index
+    :date_of(blamed, promise_index) => blamed == index
       and keeps_season
-      and is_first_missed_date(passage, late, date)
-      and passage.promises[date].bound == :latest
+      and is_first_missed_date(passage, late, promise_index)
+      and passage.promises[promise_index].bound == :latest
   }
 }
 
@@ -35,12 +35,12 @@ spec fn is_own_slip(passage: Passage, index: Int, planned: Int, count: Int, own:
   if not 0 <= count <= passage.promises.size { return false }
   slip = own
     else return is_open(passage, planned, last_day)
-      and every date in 0..count { passage.promises[date].bound == :earliest }
+      and every promise_index in 0..count { passage.promises[promise_index].bound == :earliest }
   latest = planned + slip.days
   slip.days >= 0
     and is_open(passage, planned, latest + passage.days)
-    and every date in 0..count {
-      is_kept(passage.promises[date], latest, latest + passage.days)
+    and every promise_index in 0..count {
+      is_kept(passage.promises[promise_index], latest, latest + passage.days)
     }
     and is_first_miss(passage, index, planned, latest + 1, slip.limit)
 }
@@ -48,7 +48,7 @@ spec fn is_own_slip(passage: Passage, index: Int, planned: Int, count: Int, own:
 // With this lag, the passage still sails in its planned season, and by its dates.
 spec fn bears(voyage: Voyage, planned: [Int], at: Int, lag: Int) -> Bool {
   if not 0 <= at < min(planned.size, voyage.passages.size) { return true }
-  late = planned[at] + lag - 7 * spare_weeks(voyage, planned, at + 1)
+  late = planned[at] + lag - 7 * total_spare_weeks(voyage, planned, at + 1)
   can_wait(voyage.passages[at], planned[at], late)
 }
 
@@ -56,7 +56,7 @@ spec fn bears(voyage: Voyage, planned: [Int], at: Int, lag: Int) -> Bool {
 spec fn breaks_at(voyage: Voyage, planned: [Int], first: Int, lag: Int, limit: Limit) -> Bool {
   (:season_of(blamed) | :date_of(blamed, _)) = limit else return false
   if not max(first, 0) <= blamed < min(planned.size, voyage.passages.size) { return false }
-  late = planned[blamed] + lag - 7 * spare_weeks(voyage, planned, blamed + 1)
+  late = planned[blamed] + lag - 7 * total_spare_weeks(voyage, planned, blamed + 1)
   is_first_miss(voyage.passages[blamed], blamed, planned[blamed], late, limit)
     and every at in first..blamed { bears(voyage, planned, at, lag) }
 }
@@ -94,7 +94,7 @@ pub spec fn can_slip(voyage: Voyage, departures: [Int], index: Int, days: Int) -
 }
 
 spec fn is_safe_slip(voyage: Voyage, planned: [Int], index: Int, slip: Slip) -> Bool {
-  lag = 7 * spare_weeks(voyage, planned, index + 1) + slip.days
+  lag = 7 * total_spare_weeks(voyage, planned, index + 1) + slip.days
   slip.days >= 0
     and can_slip(voyage, planned, index, slip.days)
     and every at in index..planned.size { bears(voyage, planned, at, lag) }
@@ -103,7 +103,7 @@ spec fn is_safe_slip(voyage: Voyage, planned: [Int], index: Int, slip: Slip) -> 
 // One more day breaks the limit that's blamed.
 spec fn is_tight_slip(voyage: Voyage, planned: [Int], index: Int, slip: Slip) -> Bool {
   if not 0 <= index < min(planned.size, voyage.passages.size) { return false }
-  lag = 7 * spare_weeks(voyage, planned, index + 1) + slip.days + 1
+  lag = 7 * total_spare_weeks(voyage, planned, index + 1) + slip.days + 1
   stayed = planned[index] - arrival_before(voyage, planned, index)
   match slip.limit {
     :season_of(_) | :date_of(_, _) => breaks_at(voyage, planned, index, lag, slip.limit)
@@ -140,18 +140,18 @@ proof fn allowances_join(voyage: Voyage, planned: [Int], index: Int, own: Slip?,
     voyage,
     planned,
     index + 1,
-    7 * spare_weeks(voyage, planned, index + 1),
+    7 * total_spare_weeks(voyage, planned, index + 1),
     onward,
   )
   claim is_allowance(
     voyage,
     planned,
     index,
-    7 * spare_weeks(voyage, planned, index + 1),
+    7 * total_spare_weeks(voyage, planned, index + 1),
     if onward is some(later) { some(tighter(own, later)) } else { own },
   )
 
-  lag = 7 * spare_weeks(voyage, planned, index + 1)
+  lag = 7 * total_spare_weeks(voyage, planned, index + 1)
   joined = if onward is some(later) { some(tighter(own, later)) } else { own }
   if joined is some(slip) {
     allowance_covers(voyage, planned, index + 1, lag, onward, slip.days)
@@ -165,7 +165,7 @@ proof fn slip_is_exact(voyage: Voyage, planned: [Int], index: Int, allowance: Sl
     voyage,
     planned,
     index,
-    7 * spare_weeks(voyage, planned, index + 1),
+    7 * total_spare_weeks(voyage, planned, index + 1),
     allowance,
   )
   require {
@@ -176,7 +176,7 @@ proof fn slip_is_exact(voyage: Voyage, planned: [Int], index: Int, allowance: Sl
 
   claim is_safe_slip(voyage, planned, index, slip) and is_tight_slip(voyage, planned, index, slip)
 
-  lag = 7 * spare_weeks(voyage, planned, index + 1)
+  lag = 7 * total_spare_weeks(voyage, planned, index + 1)
   allowance_covers(voyage, planned, index, lag, allowance, slip.days)
   if slip.limit is :longest_stay {
     allowance_covers(voyage, planned, index, lag, allowance, slip.days + 1)
@@ -219,8 +219,8 @@ proof fn safe_slip_catches_up(voyage: Voyage, planned: [Int], index: Int, slip: 
 proof fn lag_lasts(voyage: Voyage, planned: [Int], index: Int, days: Int, actual: [Int], at: Int) {
   require is_legal(voyage, planned), finishes_late(voyage, planned, index, days, actual)
   require index <= at < planned.size
-  claim actual[at] - planned[at] + 7 * spare_weeks(voyage, planned, at + 1)
-    >= 7 * spare_weeks(voyage, planned, index + 1) + days
+  claim actual[at] - planned[at] + 7 * total_spare_weeks(voyage, planned, at + 1)
+    >= 7 * total_spare_weeks(voyage, planned, index + 1) + days
   decreases at - index
 
   if at > index { lag_lasts(voyage, planned, index, days, actual, at - 1) }
@@ -238,7 +238,7 @@ proof fn no_later_finish(
   require finishes_late(voyage, planned, index, days, actual)
   claim days <= slip.days
 
-  lag = 7 * spare_weeks(voyage, planned, index + 1)
+  lag = 7 * total_spare_weeks(voyage, planned, index + 1)
   prove every at in index..planned.size { bears(voyage, planned, at, lag + days) } by {
     lag_lasts(voyage, planned, index, days, actual, at)
   }
@@ -265,7 +265,7 @@ proof fn bears_with_plan(voyage: Voyage, planned: [Int], index: Int, days: Int, 
   require is_legal(voyage, planned), 0 <= index < planned.size, 0 <= at < planned.size
   claim keeps_plan(voyage.passages[at], planned[at], catching_up(voyage, planned, index, days)[at])
     == (at < index
-      or bears(voyage, planned, at, 7 * spare_weeks(voyage, planned, index + 1) + days))
+      or bears(voyage, planned, at, 7 * total_spare_weeks(voyage, planned, index + 1) + days))
 
   prove is_safe(voyage.passages[at], planned[at])
 }
@@ -278,7 +278,7 @@ proof fn tight_slip_blames_rightly(voyage: Voyage, planned: [Int], index: Int, s
 
   if is_legal(voyage, planned) and is_tight_slip(voyage, planned, index, slip) {
     late = catching_up(voyage, planned, index, slip.days + 1)
-    lag = 7 * spare_weeks(voyage, planned, index + 1) + slip.days + 1
+    lag = 7 * total_spare_weeks(voyage, planned, index + 1) + slip.days + 1
     prove every at in 0..planned.size {
       keeps_plan(voyage.passages[at], planned[at], late[at])
         == (at < index or bears(voyage, planned, at, lag))

@@ -47,19 +47,20 @@ pub spec fn finishes_late(
     }
 }
 
-// How many weeks the stays before the first `count` passages last beyond their minimums.
-pub spec fn spare_weeks(voyage: Voyage, planned: [Int], count: Int) -> Int {
+// How many weeks the stays before the first `count` passages last beyond their minimums, in all.
+pub spec fn total_spare_weeks(voyage: Voyage, planned: [Int], count: Int) -> Int {
   if not 0 < count <= min(planned.size, voyage.passages.size) { return 0 }
   at = count - 1
   stayed = (planned[at] - arrival_before(voyage, planned, at)) / 7
-  spare_weeks(voyage, planned, at) + stayed - voyage.passages[at].stay.min_weeks
+  total_spare_weeks(voyage, planned, at) + stayed - voyage.passages[at].stay.min_weeks
 }
 
 // The departures if this passage leaves late, and each later stay is cut as far as it has to be,
 // and may be, to get back to the plan.
 pub spec fn catching_up(voyage: Voyage, planned: [Int], index: Int, days: Int) -> [Int] {
   range_list(0, planned.size).map(at => {
-    made_up = spare_weeks(voyage, planned, at + 1) - spare_weeks(voyage, planned, index + 1)
+    made_up =
+      total_spare_weeks(voyage, planned, at + 1) - total_spare_weeks(voyage, planned, index + 1)
     if at < index { planned[at] } else { planned[at] + max(days - 7 * made_up, 0) }
   })
 }
@@ -82,12 +83,12 @@ pub spec fn is_longest(voyage: Voyage, planned: [Int], index: Int, most_days: In
   }
 }
 
-// `date` is the first of the passage's dates that it would miss by leaving on this day.
-pub spec fn is_first_missed_date(passage: Passage, departure: Int, date: Int) -> Bool {
+// The date at `promise_index` is the first that the passage would miss by leaving on this day.
+pub spec fn is_first_missed_date(passage: Passage, departure: Int, promise_index: Int) -> Bool {
   arrival = departure + passage.days
-  0 <= date < passage.promises.size
-    and not is_kept(passage.promises[date], departure, arrival)
-    and every earlier in 0..date { is_kept(passage.promises[earlier], departure, arrival) }
+  0 <= promise_index < passage.promises.size
+    and not is_kept(passage.promises[promise_index], departure, arrival)
+    and every earlier in 0..promise_index { is_kept(passage.promises[earlier], departure, arrival) }
 }
 
 // Catching up from one more day, the first passage to miss its season or a date is the one that's
@@ -102,9 +103,9 @@ pub spec fn blames_rightly(voyage: Voyage, planned: [Int], index: Int, slip: Sli
   match slip.limit {
     :season_of(blamed) => first_missed == blamed
       and not is_same_season(voyage.passages[blamed], planned[blamed], late[blamed])
-    :date_of(blamed, date) => first_missed == blamed
+    :date_of(blamed, promise_index) => first_missed == blamed
       and is_same_season(voyage.passages[blamed], planned[blamed], late[blamed])
-      and is_first_missed_date(voyage.passages[blamed], late[blamed], date)
+      and is_first_missed_date(voyage.passages[blamed], late[blamed], promise_index)
     :longest_stay => first_missed is none
       and slip.days % 7 == 0
       and late[index] - arrival_before(voyage, planned, index)

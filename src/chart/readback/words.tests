@@ -30,9 +30,9 @@ pub fn date_lines(passage: Passage) -> List<Text> {
 fn slip_words(voyage: Voyage, slip: Slip, departure: Int, row: Int) -> Text {
   reason = if slip.limit is :season_of(blamed) {
     if blamed == row { "season closes" } else { "season of passage {blamed + 1}" }
-  } else if slip.limit is :date_of(blamed, date) {
+  } else if slip.limit is :date_of(blamed, promise_index) {
     whose = if blamed == row { "" } else { "passage {blamed + 1}: " }
-    whose + promise_words(voyage.passages[blamed].promises[date])
+    whose + promise_words(voyage.passages[blamed].promises[promise_index])
   } else {
     "stay limit"
   }
