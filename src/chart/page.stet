@@ -60,7 +60,7 @@ fn layers(layout: Layout, voyage: Voyage, plan: Plan, rows: [List<Label>]) -> Li
     parts.push(labels.draw(layout, rows[row], row))
     parts.push(seasons.band(layout, passage, row))
     departure = plan.departures.get(row) else continue
-    parts.push(thread.last_chance(layout, passage, departure, row))
+    parts.push(thread.last_departure(layout, passage, departure, row))
     if plan.outcome is :complete(slips) {
       parts.push(thread.slip_area(layout, passage, departure, slips[row], row))
     }
