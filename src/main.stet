@@ -19,6 +19,9 @@ data Options {
 
 Options is cli.Cli { file as "FILE", out as "-o --out OUTPUT" }
 
+// A file that's no voyage may be too large to read whole, so this much of it is looked at first.
+const head_bytes = 4096
+
 type Failure = no_itinerary(Text) | bad_input(Text) | write_failed(Text)
 
 // `source` is the file that the bytes came from, by its name or as standard input.
@@ -39,9 +42,8 @@ fn holds_voyage(path: Path, existing: io.Stat) -> Bool {
   // Reading a pipe or a device could wait forever.
   if existing.kind != :file or existing.size == 0 { return false }
 
-  // A file that's no voyage may be too large to read whole, so look at its beginning first.
   file = io.open(path)
-  if file.read_exact(0, 4096) is some(head) and not voyage_file.can_begin_with(head) {
+  if file.read_exact(0, head_bytes) is some(head) and not voyage_file.can_begin_with(head) {
     return false
   }
 
@@ -51,23 +53,31 @@ fn holds_voyage(path: Path, existing: io.Stat) -> Bool {
   true
 }
 
+// If saving here would destroy a voyage, returns what the message calls it.
+//
+// Neither test is enough alone. What the input came from may not read as a voyage a second time, if
+// it's a named pipe or has changed since. And only its contents give away any other voyage, even
+// the one that was piped in, since a pipe hides its file.
+fn voyage_at(path: Path, source: io.Stat?) -> Str? {
+  existing = try io.stat(path)
+  if source is some(input_file) and existing.is_same_file(input_file) { return "the voyage" }
+  if holds_voyage(path, existing) { return "a voyage" }
+  none
+}
+
+fn write_failure(noun: Str, reason: io.Error) -> Failure {
+  :write_failed("couldn't write the {noun}: {reason}")
+}
+
 // `noun` is what the messages call the output.
 fn save(out: cli.File?, noun: Str, output: Str, source: io.Stat?) {
-  {
-    if out is some(named) and io.stat(named.path()) is some(existing) {
-      if source is some(voyage) and existing.is_same_file(voyage) {
-        fail Failure.bad_input("the {noun} would overwrite the voyage")
-      }
-
-      if holds_voyage(named.path(), existing) {
-        fail Failure.bad_input("the {noun} would overwrite a voyage")
-      }
-    }
-
-    io.save_or_print(out?.path(), add => add(output))
-  } catch io.Error(e) {
-    fail Failure.write_failed("couldn't write the {noun}: {e}")
+  if out is some(named) {
+    // A file that can't be read may be a voyage, so it's left alone too.
+    at_risk = voyage_at(named.path(), source) catch e { fail write_failure(noun, e) }
+    if at_risk is some(which) { fail Failure.bad_input("the {noun} would overwrite {which}") }
   }
+
+  io.save_or_print(out?.path(), add => add(output)) catch e { fail write_failure(noun, e) }
 }
 
 fn run(options: Options) {
