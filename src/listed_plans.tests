@@ -48,6 +48,18 @@ fn stuck_in_las_palmas(stdout: Str) -> CommandResult {
   }
 }
 
+const readme_example: [u8] = embed "../examples/atlantic.txt"
+
+test "the example in README.md is listed as it's shown there" with scenarios {
+  stdout = """
+    1. Falmouth to Las Palmas: stay 5 weeks, leave 2027-06-07, arrive 2027-06-21, slip 15 weeks (stay limit)
+    2. Las Palmas to St Lucia: stay 24 weeks, leave 2027-12-06, arrive 2027-12-27, slip 0 weeks (passage 2: arrive by 2027-12-27)
+    Total score 294 (315 without the dates)
+
+    """
+  expect_list(readme_example.utf8_lossy(), CommandResult { stdout })
+}
+
 test "a voyage without dates is listed" with scenarios {
   stdout = """
     1. Falmouth to Las Palmas: stay 9 weeks, leave 2027-07-05, arrive 2027-07-19, slip 11 weeks (stay limit)
